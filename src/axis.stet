@@ -1,0 +1,49 @@
+// The points along one side of the table.
+import ./scale { Scale, Stored }
+
+pub type Axis { pub readonly scale: Scale, pub readonly points: List<Stored> }
+  claim @points.size >= 2
+  claim is_rising(@points)
+  claim every point in @points { @scale.min <= point <= @scale.max }
+
+pub type AxisError = too_few_points | not_rising(before: Stored, after: Stored)
+
+AxisError is Shown {
+  fn text(self) -> Text {
+    match self {
+      :too_few_points => "an axis needs at least two points"
+      :not_rising(before, after) => "points must increase strictly, but {after} follows {before}"
+    }
+  }
+}
+
+pub spec fn is_rising(points: [Stored]) -> Bool {
+  every later in 0..points.size {
+    every earlier in 0..later { points[earlier] < points[later] }
+  }
+}
+
+pub fn Axis.new(take scale: Scale, points: [Stored]) -> Axis {
+  claim succeeds
+    == (points.size >= 2
+      and is_rising(points)
+      and every point in points { scale.min <= point <= scale.max })
+  claim if succeeds { result.points == points and result.scale == scale }
+
+  if points.size < 2 { fail AxisError.too_few_points }
+  for at, point in points {
+    invariant is_rising(points[..at])
+
+    _ = scale.checked(point)
+    if at > 0 and points[at - 1] >= point { fail AxisError.not_rising(points[at - 1], point) }
+  }
+
+  Axis { scale, points: copy points }
+}
+
+pub fn Axis.size(self) -> Size { @points.size }
+pub fn Axis.first(self) -> Stored { @points[0] }
+pub fn Axis.last(self) -> Stored { @points[@points.size - 1] }
+
+// Writes the point at an index with its unit.
+pub fn Axis.label(self, index: Size) -> Text { @scale.quantity(@points[index]) }

@@ -1,0 +1,52 @@
+// The table of requested pressure. Only this module can change one, so its claims cover every table
+// that the program holds.
+import ./axis { Axis }
+import ./scale { Scale, Stored }
+
+// There's a row for each pedal point, and a column for each speed point.
+pub type Calibration {
+  pub readonly pedal: Axis,
+  pub readonly speed: Axis,
+  pub readonly pressure: Scale,
+  pub readonly cells: List<List<Stored>>,
+}
+  claim has_shape(@cells, @pedal.points.size, @speed.points.size)
+  claim is_in_range(@cells, @pressure)
+
+pub data WrongShape { rows: Size, columns: Size }
+
+WrongShape is Shown {
+  fn text(self) -> Text { "the axes call for {@rows} rows of {@columns} cells" }
+}
+
+pub spec fn has_shape(cells: [List<Stored>], rows: Int, columns: Int) -> Bool {
+  cells.size == rows and every row in cells { row.size == columns }
+}
+
+pub spec fn is_in_range(cells: [List<Stored>], pressure: Scale) -> Bool {
+  every row in cells {
+    every cell in row { pressure.min <= cell <= pressure.max }
+  }
+}
+
+pub fn Calibration.new(
+  take pedal: Axis,
+  take speed: Axis,
+  take pressure: Scale,
+  take cells: List<List<Stored>>,
+) -> Calibration {
+  claim succeeds
+    == (has_shape(cells, pedal.points.size, speed.points.size) and is_in_range(cells, pressure))
+  claim if succeeds { result.pedal == pedal and result.speed == speed }
+  claim if succeeds { result.pressure == pressure and result.cells == cells }
+
+  if cells.size != pedal.size() or cells.any(row => row.size != speed.size()) {
+    fail WrongShape { rows: pedal.size(), columns: speed.size() }
+  }
+
+  for row in cells {
+    for cell in row { _ = pressure.checked(cell) }
+  }
+
+  Calibration { pedal, speed, pressure, cells }
+}
