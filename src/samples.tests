@@ -15,3 +15,25 @@ pub fn with_cells(take cells: List<List<Stored>>) -> Calibration {
 pub fn small() -> Calibration {
   with_cells([[0, 0, 0], [200, 220, 260], [500, 540, 600], [1200, 1300, 1400]])
 }
+
+// A table of any shape, for tests with generated inputs. Each axis is given by the gaps between its
+// points, and `values` are repeated to fill the cells.
+pub data Sketch { pedal_gaps: Gaps, speed_gaps: Gaps, values: Values }
+pub type Gap = Int where 1 <= it <= 40
+pub type Gaps = List<Gap> where 1 <= it.size <= 5
+pub type Value = Int where -100 <= it <= 100
+pub type Values = List<Value> where not it.is_empty()
+
+fn axis_with(unit: Scale, gaps: [Gap]) -> Axis {
+  Axis.new(Scale { ..unit, min: -50 }, List.filled_by(gaps.size + 1, at => gaps[..at].sum() - 20))
+}
+
+pub fn Sketch.build(self) -> Calibration {
+  pedal = axis_with(mm, @pedal_gaps)
+  speed = axis_with(kmh, @speed_gaps)
+  cells: List<List<Stored>> = List.filled_by(pedal.size(), row => {
+    List.filled_by(speed.size(), column => @values[(row * speed.size() + column) % @values.size])
+  })
+
+  Calibration.new(pedal, speed, Scale { ..bar, min: -100, max: 100 }, cells)
+}

@@ -1,4 +1,5 @@
 // How the controller stores a quantity: as a whole number of steps, within a range.
+import json { Json }
 
 // Covers every signed and unsigned integer type of up to 32 bits.
 pub type Stored = Int where -(1 << 31) <= it < 1 << 32, "must fit in 32 bits"
@@ -11,6 +12,8 @@ pub type Unit = Text where is_printable(it), "can't have control characters"
 
 pub data Scale { unit: Unit, step: Step, min: Stored, max: Stored }
   where min <= max, "min is above max"
+
+pub Scale is Json
 
 pub data OutOfRange { value: i128, scale: Scale }
 

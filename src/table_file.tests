@@ -1,0 +1,44 @@
+import ./samples
+
+const example: [u8] = embed "../examples/baseline.json"
+
+// Says why the example is refused after one piece of it is replaced.
+fn refusal(piece: Str, replacement: Str) -> Text {
+  _ = decode(example.replace(piece, replacement)) catch e { return e.reason }
+  "accepted"
+}
+
+test "the example is written back as it was" { expect encode(decode(example)) == example }
+
+test "a table reads back as it was written" (sketch: samples.Sketch, pressure: Scale) {
+  map = sketch.build()
+  expect decode(encode(map)) == map
+
+  cells = map.cells.map(row => row.map(cell => if cell < 0 { pressure.min } else { pressure.max }))
+  extreme = Calibration.new(map.pedal, map.speed, pressure, cells)
+  expect decode(encode(extreme)) == extreme
+}
+
+test "a file that breaks a rule is refused, with the reason" {
+  expect refusal("50, 100", "50, 50") == "pedal: points must increase strictly, but 50 follows 50"
+  expect refusal("240, 400", "240, 512")
+    == "speed: stored value 512 is outside 0 to 511 (0.0 to 255.5 km/h)"
+  expect refusal("3200", "4096")
+    == "cells: stored value 4096 is outside 0 to 4095 (0.00 to 204.75 bar)"
+  expect refusal(", 3200", "") == "cells: the axes call for 8 rows of 5 cells"
+  expect refusal("3200", "3200.5").contains("cells[7][4]")
+  expect refusal("0.05", "0").contains("must be above 0")
+  expect refusal(`"min": 0`, `"min": 5000`).contains("min is above max")
+  expect refusal("bar", `\u001b[2J`).contains("control characters")
+}
+
+test "a field that saving would lose is refused" {
+  expect refusal(`"cells"`, `"note": 1, "cells"`).contains("note")
+}
+
+test "a damaged file is refused, or holds a table that can be saved" (at: u16, byte: u8) {
+  var damaged = copy example
+  damaged[Int(at) % example.size] = byte
+  map = decode(damaged) catch _ { return }
+  expect decode(encode(map)) == map
+}
