@@ -1,6 +1,7 @@
 // The table of requested pressure. Only this module can change one, so its claims cover every table
 // that the program holds.
 import ./axis { Axis }
+import ./block { Cell }
 import ./scale { Scale, Stored }
 
 // There's a row for each pedal point, and a column for each speed point.
@@ -49,4 +50,9 @@ pub fn Calibration.new(
   }
 
   Calibration { pedal, speed, pressure, cells }
+}
+
+// Names a cell by its axis points, as in "10.0 mm, 50.0 km/h".
+pub fn Calibration.place(self, cell: Cell) -> Text {
+  "{@pedal.label(cell.row)}, {@speed.label(cell.column)}"
 }

@@ -75,3 +75,6 @@ pub fn Scale.number(self, steps: Int) -> Text {
 }
 
 pub fn Scale.quantity(self, steps: Int) -> Text { "{@number(steps)} {@unit}" }
+
+// Writes a value both ways that it can be typed, as in "12.50 bar (#250)".
+pub fn Scale.both(self, value: Stored) -> Text { "{@quantity(value)} (#{value})" }

@@ -1,0 +1,82 @@
+// Draws the table. Each axis point and each cell shows its amount, and then its stored integer.
+import extra/tui { Frame, Style }
+import ./app { App }
+import ./block { Cell }
+import ./scale { Scale, Stored }
+
+// Room for any value of a scale, so that the columns stay put while values change.
+data Widths { amount: Size, stored: Size }
+
+fn Widths.of(scale: Scale) -> Widths {
+  Widths {
+    amount: max(scale.number(scale.min).size, scale.number(scale.max).size),
+    stored: max("{scale.min}".size, "{scale.max}".size),
+  }
+}
+
+fn Widths.total(self) -> Size { @amount + 1 + @stored }
+
+// Returns the first and the end of the items that fit, with the cursor near their middle.
+pub fn window(count: Size, room: Int, cursor: Size) -> (Size, Size) {
+  shown = room.clamp(1, max(count, 1))
+  first = (cursor - shown / 2).clamp(0, max(count - shown, 0))
+  (first, min(first + shown, count))
+}
+
+pub fn draw(edit frame: Frame, app: App) {
+  map = app.map
+  pedal_widths = Widths.of(map.pedal.scale)
+  (speeds, pressures) = (Widths.of(map.speed.scale), Widths.of(map.pressure))
+  widths = Widths {
+    amount: max(speeds.amount, pressures.amount),
+    stored: max(speeds.stored, pressures.stored),
+  }
+
+  left = pedal_widths.total() + 2
+  pitch = widths.total() + 2
+  (top, bottom) = window(map.pedal.size(), frame.rows - 1, app.cursor.row)
+  (first, end) = window(map.speed.size(), (frame.columns - left - 1) / pitch, app.cursor.column)
+
+  for column in first..end {
+    x = left + (column - first) * pitch + 1
+    style = heading_style(column == app.cursor.column)
+    put_value(edit frame, x, 0, map.speed.scale, map.speed.points[column], widths, style)
+  }
+
+  for row in top..bottom {
+    y = row - top + 1
+    heading = heading_style(row == app.cursor.row)
+    put_value(edit frame, 0, y, map.pedal.scale, map.pedal.points[row], pedal_widths, heading)
+    frame.put(left - 1, y, "│", Style { dim: true })
+    for column in first..end {
+      x = left + (column - first) * pitch + 1
+      style = cell_style(app, Cell { row, column })
+      put_value(edit frame, x, y, map.pressure, map.cells[row][column], widths, style)
+    }
+  }
+
+  // Arrows show where the table goes on beyond the screen.
+  if top > 0 { frame.put(left - 1, 1, "↑", Style {}) }
+  if bottom < map.pedal.size() { frame.put(left - 1, bottom - top, "↓", Style {}) }
+  if first > 0 { frame.put(left - 1, 0, "←", Style {}) }
+  if end < map.speed.size() { frame.put(frame.columns - 1, 0, "→", Style {}) }
+}
+
+fn heading_style(is_at_cursor: Bool) -> Style { Style { bold: true, underline: is_at_cursor } }
+
+fn cell_style(app: App, cell: Cell) -> Style {
+  Style { reverse: app.selection().has(cell.row, cell.column), bold: cell == app.cursor }
+}
+
+fn put_value(
+  edit frame: Frame,
+  x: Int,
+  y: Int,
+  scale: Scale,
+  value: Stored,
+  widths: Widths,
+  style: Style,
+) {
+  frame.put(x, y, scale.number(value).pad_start(widths.amount) + " ", style)
+  frame.append("{value}".pad_start(widths.stored), Style { ..style, bold: false, dim: true })
+}
