@@ -47,3 +47,23 @@ pub fn Axis.last(self) -> Stored { @points[@points.size - 1] }
 
 // Writes the point at an index with its unit.
 pub fn Axis.label(self, index: Size) -> Text { @scale.quantity(@points[index]) }
+
+pub fn Axis.covers(self, position: i128) -> Bool { @first() <= position <= @last() }
+
+// Returns the index of the point that begins the segment which a position is in.
+pub fn Axis.segment(self, position: Stored) -> Size {
+  require @covers(position)
+  claim result + 1 < @points.size
+  claim @points[result] <= position <= @points[result + 1]
+  claim position < @points[result + 1] or result + 2 == @points.size
+
+  min(@points.partition_point(point => point <= position), @points.size - 1) - 1
+}
+
+pub fn Axis.gap(self, segment: Size) -> Int { @points[segment + 1] - @points[segment] }
+
+// Follows a straight line along a segment, from `start` to `end`. To stay exact, the result is left
+// multiplied by the segment's gap.
+pub fn Axis.blend(self, segment: Size, position: Stored, start: i128, end: i128) -> i128 {
+  start * (@points[segment + 1] - position) + end * (position - @points[segment])
+}

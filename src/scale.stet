@@ -39,6 +39,18 @@ pub fn nearest(numerator: i128, denominator: i128) -> i128 {
   (2 * numerator + denominator).floor_div(2 * denominator)
 }
 
+pub proof fn rounding_keeps_bounds(
+  rounded: Int,
+  numerator: Int,
+  denominator: Int,
+  low: Int,
+  high: Int,
+) {
+  require denominator > 0, is_nearest(rounded, numerator, denominator)
+  require low * denominator <= numerator <= high * denominator
+  claim low <= rounded <= high
+}
+
 pub fn Scale.holds(self, value: i128) -> Bool { @min <= value <= @max }
 
 // Refuses a value that the controller can't store.
