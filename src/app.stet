@@ -1,6 +1,22 @@
 // The state of the editor, and what the user can do to it. There are no ports here.
+import ./axis { Axis }
 import ./block { Block, Cell }
 import ./calibration { Calibration }
+import ./response { Position }
+import ./scale { Scale, Stored }
+
+pub type Question = probe_position
+pub data Prompt { question: Question, text: Text }
+
+// The outcome of the last key.
+pub type Notice = done(Text) | refused(Text)
+
+// A reason to refuse what was typed, before it gets as far as the table.
+data BadInput { reason: Text }
+
+BadInput is Shown {
+  fn text(self) -> Text { @reason }
+}
 
 pub data App {
   // Every key copies the App, so tables are shared.
@@ -8,6 +24,10 @@ pub data App {
   cursor: Cell = Cell { row: 0, column: 0 },
   // The corner of the selected block that's opposite the cursor.
   anchor: Cell? = none,
+  // While the probe is out, the arrows move it and not the cursor.
+  probe: Position? = none,
+  prompt: Prompt? = none,
+  notice: Notice? = none,
 }
 
 pub fn App.new(take map: Calibration) -> App { App { map: Frozen.of(map) } }
@@ -30,4 +50,76 @@ pub fn App.toggle_block(edit self) {
 pub fn App.select_all(edit self) {
   @anchor = Cell { row: 0, column: 0 }
   @cursor = Cell { row: @map.pedal.size() - 1, column: @map.speed.size() - 1 }
+}
+
+// Where the user is looking: at the probe, or else at the cursor.
+pub fn App.focus(self) -> Position {
+  @probe else Position {
+    pedal: @map.pedal.points[@cursor.row],
+    speed: @map.speed.points[@cursor.column],
+  }
+}
+
+pub fn App.start_probe(edit self) { @probe = @focus() }
+
+// Moves by single steps if `is_fine`, and otherwise by about a fiftieth of the axis. The probe
+// stops at the table's edges.
+pub fn App.move_probe(edit self, down: Int, right: Int, is_fine: Bool) {
+  from = @focus()
+  @probe = Position {
+    pedal: moved(@map.pedal, from.pedal, down, is_fine),
+    speed: moved(@map.speed, from.speed, right, is_fine),
+  }
+}
+
+fn moved(axis: Axis, from: Stored, strides: Int, is_fine: Bool) -> Stored {
+  stride = if is_fine { 1 } else { (axis.last() - axis.first()).ceil_div(50) }
+  (from + strides * stride).clamp(axis.first(), axis.last())
+}
+
+pub fn App.ask(edit self, question: Question, text: Str = "") {
+  @prompt = Prompt { question, text }
+}
+
+// If the answer is refused, the prompt stays open so that it can be corrected.
+pub fn App.submit(edit self) {
+  prompt = (copy @prompt) else return
+  @answer(prompt.question, prompt.text.trim()) catch e {
+    @notice = :refused("{e}")
+    return
+  }
+
+  @prompt = none
+}
+
+fn App.answer(edit self, question: Question, text: Str) {
+  match question {
+    :probe_position => {
+      [pedal, speed] = text.words().list() else fail BadInput {
+        reason: "type the pedal travel and the speed, with a space between them",
+      }
+
+      @probe = Position {
+        pedal: position_on(@map.pedal, pedal),
+        speed: position_on(@map.speed, speed),
+      }
+    }
+  }
+}
+
+fn steps_typed(scale: Scale, text: Str) -> i128 {
+  scale.read(text) else fail BadInput {
+    reason: "expected a number such as 12.5 (8 digits and 10 places at most), or #250",
+  }
+}
+
+fn position_on(axis: Axis, text: Str) -> Stored {
+  position = steps_typed(axis.scale, text)
+  if not axis.covers(position) {
+    fail BadInput {
+      reason: "the table only covers {axis.label(0)} to {axis.label(axis.size() - 1)}",
+    }
+  }
+
+  Int(position)
 }

@@ -48,6 +48,14 @@ pub fn Axis.last(self) -> Stored { @points[@points.size - 1] }
 // Writes the point at an index with its unit.
 pub fn Axis.label(self, index: Size) -> Text { @scale.quantity(@points[index]) }
 
+pub fn Axis.index_of(self, point: Stored) -> Size? {
+  claim if result is some(index) { index < @points.size and @points[index] == point }
+  claim if result is none { not @points.has(point) }
+
+  index = @points.partition_point(other => other < point)
+  if @points.get(index) == point { index } else { none }
+}
+
 pub fn Axis.covers(self, position: i128) -> Bool { @first() <= position <= @last() }
 
 // Returns the index of the point that begins the segment which a position is in.
@@ -58,6 +66,13 @@ pub fn Axis.segment(self, position: Stored) -> Size {
   claim position < @points[result + 1] or result + 2 == @points.size
 
   min(@points.partition_point(point => point <= position), @points.size - 1) - 1
+}
+
+// Returns the indexes of the points on either side of a position, or that of its own point twice.
+pub fn Axis.points_around(self, position: Stored) -> (Size, Size) {
+  if @index_of(position) is some(index) { return (index, index) }
+  before = @segment(position)
+  (before, before + 1)
 }
 
 pub fn Axis.gap(self, segment: Size) -> Int { @points[segment + 1] - @points[segment] }

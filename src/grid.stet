@@ -1,7 +1,7 @@
 // Draws the table. Each axis point and each cell shows its amount, and then its stored integer.
 import extra/tui { Frame, Style }
 import ./app { App }
-import ./block { Cell }
+import ./block { Block, Cell }
 import ./scale { Scale, Stored }
 
 // Room for any value of a scale, so that the columns stay put while values change.
@@ -34,23 +34,31 @@ pub fn draw(edit frame: Frame, app: App) {
 
   left = pedal_widths.total() + 2
   pitch = widths.total() + 2
-  (top, bottom) = window(map.pedal.size(), frame.rows - 1, app.cursor.row)
-  (first, end) = window(map.speed.size(), (frame.columns - left - 1) / pitch, app.cursor.column)
+  probed = probed_block(app)
+  lit = probed else app.selection()
+  center = if probed is some(block) {
+    Cell { row: block.bottom, column: block.right }
+  } else {
+    app.cursor
+  }
+
+  (top, bottom) = window(map.pedal.size(), frame.rows - 1, center.row)
+  (first, end) = window(map.speed.size(), (frame.columns - left - 1) / pitch, center.column)
 
   for column in first..end {
     x = left + (column - first) * pitch + 1
-    style = heading_style(column == app.cursor.column)
+    style = heading_style(lit.left <= column <= lit.right)
     put_value(edit frame, x, 0, map.speed.scale, map.speed.points[column], widths, style)
   }
 
   for row in top..bottom {
     y = row - top + 1
-    heading = heading_style(row == app.cursor.row)
+    heading = heading_style(lit.top <= row <= lit.bottom)
     put_value(edit frame, 0, y, map.pedal.scale, map.pedal.points[row], pedal_widths, heading)
     frame.put(left - 1, y, "│", Style { dim: true })
     for column in first..end {
       x = left + (column - first) * pitch + 1
-      style = cell_style(app, Cell { row, column })
+      style = cell_style(app, Cell { row, column }, lit)
       put_value(edit frame, x, y, map.pressure, map.cells[row][column], widths, style)
     }
   }
@@ -62,10 +70,20 @@ pub fn draw(edit frame: Frame, app: App) {
   if end < map.speed.size() { frame.put(frame.columns - 1, 0, "→", Style {}) }
 }
 
-fn heading_style(is_at_cursor: Bool) -> Style { Style { bold: true, underline: is_at_cursor } }
+// The cells that the probe's answer comes from.
+fn probed_block(app: App) -> Block? {
+  at = try app.probe
+  (top, bottom) = app.map.pedal.points_around(at.pedal)
+  (left, right) = app.map.speed.points_around(at.speed)
+  Block { top, left, bottom, right }
+}
 
-fn cell_style(app: App, cell: Cell) -> Style {
-  Style { reverse: app.selection().has(cell.row, cell.column), bold: cell == app.cursor }
+fn heading_style(is_lit: Bool) -> Style { Style { bold: true, underline: is_lit } }
+
+fn cell_style(app: App, cell: Cell, lit: Block) -> Style {
+  is_lit = lit.has(cell.row, cell.column)
+  if app.probe is not none { return Style { underline: is_lit, bold: is_lit } }
+  Style { reverse: is_lit, bold: cell == app.cursor }
 }
 
 fn put_value(

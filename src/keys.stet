@@ -1,18 +1,63 @@
 // What each key does.
 import extra/term_ui as ui
-import ./app { App }
+import extra/tui
+import ./app { App, Question }
+
+const arrows: List<(tui.Key, Int, Int)> = [
+  (:up, -1, 0),
+  (:down, 1, 0),
+  (:left, 0, -1),
+  (:right, 0, 1),
+]
 
 pub fn handle(edit app: App) {
-  movement(edit app)
+  // A notice lasts until the next key.
+  ui.intercept_keys(_ => {
+    app.notice = none
+    false
+  })
+
+  if app.prompt is not none {
+    if ui.is_pressed(:escape, help: "cancel") { app.prompt = none }
+    return
+  }
+
+  if app.probe is not none {
+    probing(edit app)
+  } else {
+    movement(edit app)
+    if ui.is_pressed(:char('p'), help: "probe") { app.start_probe() }
+  }
+
   if ui.is_pressed(:char('q'), help: "quit") { ui.quit() }
+}
+
+// Enter opens a prompt, and so does the first character of a number.
+fn typing(edit app: App, question: Question, help: Str) {
+  if ui.is_pressed(:enter, help: help) { app.ask(question) }
+  for char in "0123456789.#".chars {
+    if ui.is_pressed(:char(char)) { app.ask(question, "{char}") }
+  }
+}
+
+fn probing(edit app: App) {
+  for (key, down, right) in arrows {
+    if ui.is_pressed(key) { app.move_probe(down, right, is_fine: false) }
+    if ui.is_pressed(key, mods: :shift) { app.move_probe(down, right, is_fine: true) }
+  }
+
+  typing(edit app, :probe_position, "type a position")
+  if ui.is_pressed(:escape, help: "back to the cells") or ui.is_pressed(:char('p')) {
+    app.probe = none
+  }
 }
 
 fn movement(edit app: App) {
   (rows, columns) = (app.map.pedal.size(), app.map.speed.size())
-  if ui.is_pressed(:up) { app.move_by(-1, 0) }
-  if ui.is_pressed(:down) { app.move_by(1, 0) }
-  if ui.is_pressed(:left) { app.move_by(0, -1) }
-  if ui.is_pressed(:right) { app.move_by(0, 1) }
+  for (key, down, right) in arrows {
+    if ui.is_pressed(key) { app.move_by(down, right) }
+  }
+
   if ui.is_pressed(:page_up) { app.move_by(-rows, 0) }
   if ui.is_pressed(:page_down) { app.move_by(rows, 0) }
   if ui.is_pressed(:home) { app.move_by(0, -columns) }

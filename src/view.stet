@@ -1,15 +1,18 @@
 // What the screen shows.
 import extra/term_ui as ui
-import ./app { App }
+import extra/tui { Style }
+import ./app { App, Question }
 import ./grid
 import ./keys
+import ./response { Position }
 
 // This runs again after every key, so the state may only change inside a handler.
 pub fn show(edit app: App) {
   table_panel(app)
-  ui.label(selection_text(app))
+  ui.label(if app.probe is some(at) { probe_text(app, at) } else { selection_text(app) })
+  prompt_line(edit app)
   keys.handle(edit app)
-  ui.key_help()
+  notice_or_help(app)
 }
 
 fn table_panel(app: App) {
@@ -30,4 +33,37 @@ fn selection_text(app: App) -> Text {
 
   value = map.cells[app.cursor.row][app.cursor.column]
   "{map.place(app.cursor)}: {map.pressure.both(value)}"
+}
+
+fn probe_text(app: App, at: Position) -> Text {
+  map = app.map
+  "Probe at {map.pedal.scale.both(at.pedal)}, {map.speed.scale.both(at.speed)}:"
+    + " {map.pressure.both(response.pressure_at(map, at))}"
+}
+
+fn question_text(app: App, question: Question) -> Text {
+  map = app.map
+  match question {
+    :probe_position => "Probe at pedal ({map.pedal.scale.unit}) and speed ({map.speed.scale.unit}):"
+  }
+}
+
+fn prompt_line(edit app: App) {
+  label = question_text(app, app.prompt?.question else return ui.label(""))
+  edit prompt = app.prompt else return
+  var is_submitted = false
+  ui.row(gap: 1, () => {
+    ui.label(label, style: Style { bold: true })
+    is_submitted = ui.text_input("answer", edit prompt.text)
+  })
+
+  if is_submitted { app.submit() }
+}
+
+fn notice_or_help(app: App) {
+  match app.notice {
+    some(:done(text)) => ui.text(text, style: Style { color: :green })
+    some(:refused(reason)) => ui.text("Refused: {reason}", style: Style { color: :red, bold: true })
+    none => ui.key_help()
+  }
 }

@@ -7,6 +7,7 @@ const up = "\x1b[A"
 const down = "\x1b[B"
 const right = "\x1b[C"
 const left = "\x1b[D"
+const shift_down = "\x1b[1;2B"
 const end = "\x1b[F"
 const page_down = "\x1b[6~"
 const escape = "\x1b"
@@ -57,4 +58,26 @@ test "a table that doesn't fit scrolls to the cursor" {
   expect before.contains("→│") and not before.contains("70.00 1400")
   after = bench.press("{page_down}{end}")
   expect after.contains("←") and after.contains("↑") and after.contains("70.00 1400")
+}
+
+test "the probe starts on the cursor's cell, and the arrows move it" {
+  expect screen_after("{down}{right}p")
+    .contains("Probe at 10.0 mm (#100), 50.0 km/h (#100): 11.00 bar (#220)")
+  expect screen_after("p{down}{right}").contains("0.8 mm (#8), 3.0 km/h (#6): 0.80 bar (#16)")
+  expect screen_after("p{shift_down}{left}").contains("0.1 mm (#1), 0.0 km/h (#0): 0.10 bar (#2)")
+  expect not screen_after("p{escape}").contains("Probe at")
+}
+
+test "a position that's typed is rounded to the axes' steps" {
+  expect screen_after("p30.04 24.9\r")
+    .contains("Probe at 30.0 mm (#300), 25.0 km/h (#50): 44.25 bar (#885)")
+}
+
+test "a position that's refused stays, to be corrected" {
+  expect screen_after("p41 0\r").contains("Refused: the table only covers 0.0 mm to 40.0 mm")
+  expect screen_after("p10\r").contains("Refused: type the pedal travel and the speed")
+  expect screen_after("p10 x\r").contains("Refused: expected a number")
+
+  corrected = screen_after("p10\r 50\r")
+  expect corrected.contains("11.00 bar (#220)") and not corrected.contains("Refused")
 }
