@@ -1,11 +1,13 @@
 {
   "pedal": {
     "scale": {"unit": "mm", "step": 0.1, "min": 0, "max": 1023},
-    "points": [0, 50, 100, 200, 300, 450, 600, 800]
+    "points": [0, 50, 100, 200, 300, 450, 600, 800],
+    "jump_limit": {"rise": 70, "run": 10}
   },
   "speed": {
     "scale": {"unit": "km/h", "step": 0.5, "min": 0, "max": 511},
-    "points": [0, 60, 120, 240, 400]
+    "points": [0, 60, 120, 240, 400],
+    "jump_limit": {"rise": 50, "run": 20}
   },
   "pressure": {"unit": "bar", "step": 0.05, "min": 0, "max": 4095},
   "cells": [

@@ -1,7 +1,19 @@
 // The points along one side of the table.
+import json { Json }
 import ./scale { Scale, Stored }
 
-pub type Axis { pub readonly scale: Scale, pub readonly points: List<Stored> }
+// Pressure may change by `rise` of its steps for every `run` steps along an axis. It's a slope so
+// that a jump can't be hidden by inserting points.
+pub data JumpLimit { rise: Stored, run: Stored }
+  where rise >= 0 and run > 0, "rise can't be negative, and run must be above 0"
+
+pub JumpLimit is Json
+
+pub type Axis {
+  pub readonly scale: Scale,
+  pub readonly points: List<Stored>,
+  pub readonly jump_limit: JumpLimit,
+}
   claim @points.size >= 2
   claim is_rising(@points)
   claim every point in @points { @scale.min <= point <= @scale.max }
@@ -23,7 +35,7 @@ pub spec fn is_rising(points: [Stored]) -> Bool {
   }
 }
 
-pub fn Axis.new(take scale: Scale, points: [Stored]) -> Axis {
+pub fn Axis.new(take scale: Scale, points: [Stored], jump_limit: JumpLimit) -> Axis {
   claim succeeds
     == (points.size >= 2
       and is_rising(points)
@@ -38,7 +50,7 @@ pub fn Axis.new(take scale: Scale, points: [Stored]) -> Axis {
     if at > 0 and points[at - 1] >= point { fail AxisError.not_rising(points[at - 1], point) }
   }
 
-  Axis { scale, points: copy points }
+  Axis { scale, points: copy points, jump_limit }
 }
 
 pub fn Axis.size(self) -> Size { @points.size }
@@ -47,6 +59,10 @@ pub fn Axis.last(self) -> Stored { @points[@points.size - 1] }
 
 // Writes the point at an index with its unit.
 pub fn Axis.label(self, index: Size) -> Text { @scale.quantity(@points[index]) }
+
+pub fn Axis.segment_label(self, segment: Size) -> Text {
+  "{@scale.number(@points[segment])} to {@label(segment + 1)}"
+}
 
 pub fn Axis.index_of(self, point: Stored) -> Size? {
   claim if result is some(index) { index < @points.size and @points[index] == point }
@@ -81,4 +97,8 @@ pub fn Axis.gap(self, segment: Size) -> Int { @points[segment + 1] - @points[seg
 // multiplied by the segment's gap.
 pub fn Axis.blend(self, segment: Size, position: Stored, start: i128, end: i128) -> i128 {
   start * (@points[segment + 1] - position) + end * (position - @points[segment])
+}
+
+pub fn Axis.is_steep(self, segment: Size, pressure_change: Int) -> Bool {
+  i128(pressure_change).abs() * @jump_limit.run > i128(@jump_limit.rise) * @gap(segment)
 }

@@ -52,6 +52,8 @@ pub fn Calibration.new(
   Calibration { pedal, speed, pressure, cells }
 }
 
+pub fn Calibration.at(self, cell: Cell) -> Stored { @cells[cell.row][cell.column] }
+
 // Names a cell by its axis points, as in "10.0 mm, 50.0 km/h".
 pub fn Calibration.place(self, cell: Cell) -> Text {
   "{@pedal.label(cell.row)}, {@speed.label(cell.column)}"

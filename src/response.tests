@@ -1,4 +1,4 @@
-import ./axis { Axis }
+import ./axis { JumpLimit }
 import ./samples
 import ./scale { Scale }
 
@@ -28,7 +28,7 @@ test "every axis point gives its cell" (sketch: samples.Sketch) {
 test "the widest ranges don't overflow" {
   widest = Scale { unit: "", step: 1, min: -(1 << 31), max: (1 << 32) - 1 }
   (low, high) = (widest.min, widest.max)
-  side = Axis.new(widest, [low, high])
+  side = Axis.new(widest, [low, high], JumpLimit { rise: 1, run: 1 })
   map = Calibration.new(side, side, widest, [[low, low], [high, high]])
   for pedal in [low, -1, 7, high] {
     expect pressure_at(map, Position { pedal, speed: 12345 }) == pedal

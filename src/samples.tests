@@ -1,5 +1,5 @@
 // Tables for other tests to work on.
-import ./axis { Axis }
+import ./axis { Axis, JumpLimit }
 import ./calibration { Calibration }
 import ./scale { Scale, Stored }
 
@@ -9,7 +9,12 @@ pub const bar = Scale { unit: "bar", step: 0.05, min: 0, max: 4095 }
 
 // Pedal travel is 0, 10, 20 and 40 mm, and speed is 0, 50 and 150 km/h.
 pub fn with_cells(take cells: List<List<Stored>>) -> Calibration {
-  Calibration.new(Axis.new(mm, [0, 100, 200, 400]), Axis.new(kmh, [0, 100, 300]), bar, cells)
+  Calibration.new(
+    Axis.new(mm, [0, 100, 200, 400], JumpLimit { rise: 5, run: 1 }),
+    Axis.new(kmh, [0, 100, 300], JumpLimit { rise: 2, run: 1 }),
+    bar,
+    cells,
+  )
 }
 
 pub fn small() -> Calibration {
@@ -25,7 +30,11 @@ pub type Value = Int where -100 <= it <= 100
 pub type Values = List<Value> where not it.is_empty()
 
 fn axis_with(unit: Scale, gaps: [Gap]) -> Axis {
-  Axis.new(Scale { ..unit, min: -50 }, List.filled_by(gaps.size + 1, at => gaps[..at].sum() - 20))
+  Axis.new(
+    Scale { ..unit, min: -50 },
+    List.filled_by(gaps.size + 1, at => gaps[..at].sum() - 20),
+    JumpLimit { rise: 7, run: 2 },
+  )
 }
 
 pub fn Sketch.build(self) -> Calibration {

@@ -1,10 +1,10 @@
 // The JSON that a table is kept in.
 import json { Json }
-import ./axis { Axis }
+import ./axis { Axis, JumpLimit }
 import ./calibration { Calibration }
 import ./scale { Scale, Stored }
 
-data SavedAxis is Json { scale: Scale, points: List<Stored> }
+data SavedAxis is Json { scale: Scale, points: List<Stored>, jump_limit: JumpLimit }
 data SavedTable { pedal: SavedAxis, speed: SavedAxis, pressure: Scale, cells: List<List<Stored>> }
 
 SavedTable is Json { is_saved = true }
@@ -28,7 +28,9 @@ pub fn decode(contents: [u8]) -> Calibration {
 }
 
 fn decode_axis(name: Str, saved: SavedAxis) -> Axis {
-  Axis.new(saved.scale, saved.points) catch e { fail Invalid { reason: "{name}: {e}" } }
+  Axis.new(saved.scale, saved.points, saved.jump_limit) catch e {
+    fail Invalid { reason: "{name}: {e}" }
+  }
 }
 
 // The layout is written by hand, to keep each row on one line for people and for diffs.
@@ -52,7 +54,8 @@ fn encode_axis(axis: Axis) -> Text {
   """
     \{
         "scale": {encode_scale(axis.scale)},
-        "points": {encode_row(axis.points, 0)}
+        "points": {encode_row(axis.points, 0)},
+        "jump_limit": \{"rise": {axis.jump_limit.rise}, "run": {axis.jump_limit.run}}
       }
     """
 }

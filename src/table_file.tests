@@ -29,6 +29,7 @@ test "a file that breaks a rule is refused, with the reason" {
   expect refusal("3200", "3200.5").contains("cells[7][4]")
   expect refusal("0.05", "0").contains("must be above 0")
   expect refusal(`"min": 0`, `"min": 5000`).contains("min is above max")
+  expect refusal(`"run": 10`, `"run": 0`).contains("run must be above 0")
   expect refusal("bar", `\u001b[2J`).contains("control characters")
 }
 
