@@ -2,6 +2,7 @@
 import ./axis { Axis }
 import ./block { Block, Cell }
 import ./calibration { Calibration }
+import ./flags
 import ./response { Position }
 import ./scale { Scale, Stored }
 
@@ -24,6 +25,8 @@ pub data App {
   cursor: Cell = Cell { row: 0, column: 0 },
   // The corner of the selected block that's opposite the cursor.
   anchor: Cell? = none,
+  // The position in the list of flags of the one that was visited last.
+  visited_flag: Size? = none,
   // While the probe is out, the arrows move it and not the cursor.
   probe: Position? = none,
   prompt: Prompt? = none,
@@ -50,6 +53,24 @@ pub fn App.toggle_block(edit self) {
 pub fn App.select_all(edit self) {
   @anchor = Cell { row: 0, column: 0 }
   @cursor = Cell { row: @map.pedal.size() - 1, column: @map.speed.size() - 1 }
+}
+
+// Goes to the flag after the one at the cursor, or else to the first.
+pub fn App.next_flag(edit self) {
+  found = flags.find(@map)
+  if found.is_empty() {
+    @notice = :done("Nothing is flagged.")
+    return
+  }
+
+  index = if @flag_at_cursor(found) is some(current) { (current + 1) % found.size } else { 0 }
+  (@cursor, @anchor, @visited_flag) = (found[index].cell, none, index)
+}
+
+// A cell can have several flags, and then this prefers the one that was visited.
+pub fn App.flag_at_cursor(self, found: [flags.Flag]) -> Size? {
+  if @visited_flag is some(index) and found.get(index)?.cell == @cursor { return index }
+  found.find_where(flag => flag.cell == @cursor)
 }
 
 // Where the user is looking: at the probe, or else at the cursor.

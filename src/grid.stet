@@ -1,7 +1,8 @@
 // Draws the table. Each axis point and each cell shows its amount, and then its stored integer.
-import extra/tui { Frame, Style }
+import extra/tui { Color, Frame, Style }
 import ./app { App }
 import ./block { Block, Cell }
+import ./flags { Flag, Kind }
 import ./scale { Scale, Stored }
 
 // Room for any value of a scale, so that the columns stay put while values change.
@@ -58,8 +59,11 @@ pub fn draw(edit frame: Frame, app: App) {
     frame.put(left - 1, y, "│", Style { dim: true })
     for column in first..end {
       x = left + (column - first) * pitch + 1
-      style = cell_style(app, Cell { row, column }, lit)
-      put_value(edit frame, x, y, map.pressure, map.cells[row][column], widths, style)
+      cell = Cell { row, column }
+      (mark, color) = cell_mark(app, cell)
+      style = Style { ..cell_style(app, cell, lit), color }
+      put_value(edit frame, x, y, map.pressure, map.at(cell), widths, style)
+      frame.append(mark, Style { color, bold: true })
     }
   }
 
@@ -76,6 +80,21 @@ fn probed_block(app: App) -> Block? {
   (top, bottom) = app.map.pedal.points_around(at.pedal)
   (left, right) = app.map.speed.points_around(at.speed)
   Block { top, left, bottom, right }
+}
+
+// Each kind has a mark as well as a color, for terminals that have no colors.
+pub table flag_mark(kind: Kind) -> (Str, Color) {
+  :reversal                  => ("▼", :red)
+  :pedal_jump or :speed_jump => ("!", :yellow)
+}
+
+fn cell_mark(app: App, cell: Cell) -> (Str, Color) {
+  for kind in Kind.all {
+    flag = Flag { kind, cell }
+    if flag.is_raised(app.map) { return flag_mark(kind) }
+  }
+
+  (" ", :usual)
 }
 
 fn heading_style(is_lit: Bool) -> Style { Style { bold: true, underline: is_lit } }

@@ -26,6 +26,7 @@ pub fn handle(edit app: App) {
     probing(edit app)
   } else {
     movement(edit app)
+    if ui.is_pressed(:char('n'), help: "next flag") { app.next_flag() }
     if ui.is_pressed(:char('p'), help: "probe") { app.start_probe() }
   }
 

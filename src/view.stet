@@ -2,6 +2,7 @@
 import extra/term_ui as ui
 import extra/tui { Style }
 import ./app { App, Question }
+import ./flags { Flag }
 import ./grid
 import ./keys
 import ./response { Position }
@@ -9,6 +10,7 @@ import ./response { Position }
 // This runs again after every key, so the state may only change inside a handler.
 pub fn show(edit app: App) {
   table_panel(app)
+  flag_list(app, flags.find(app.map))
   ui.label(if app.probe is some(at) { probe_text(app, at) } else { selection_text(app) })
   prompt_line(edit app)
   keys.handle(edit app)
@@ -20,6 +22,23 @@ fn table_panel(app: App) {
   title = "Pressure ({map.pressure.unit}) by pedal ↓ ({map.pedal.scale.unit})"
     + " and speed → ({map.speed.scale.unit}), with stored integers"
   ui.panel(title, height: :fill, () => ui.canvas((edit frame) => grid.draw(edit frame, app)))
+}
+
+const flag_rows = 3
+
+fn flag_list(app: App, found: [Flag]) {
+  current = app.flag_at_cursor(found)
+  (first, end) = grid.window(found.size, flag_rows, current else 0)
+  if found.is_empty() { return }
+  ui.panel(flags.summary(found), () => {
+    for index in first..end {
+      (mark, color) = grid.flag_mark(found[index].kind)
+      ui.label("{mark} {found[index].describe(app.map)}", style: Style {
+        color,
+        reverse: index == current,
+      })
+    }
+  })
 }
 
 fn selection_text(app: App) -> Text {

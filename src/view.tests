@@ -81,3 +81,27 @@ test "a position that's refused stays, to be corrected" {
   corrected = screen_after("p10\r 50\r")
   expect corrected.contains("11.00 bar (#220)") and not corrected.contains("Refused")
 }
+
+fn flawed() -> Calibration {
+  samples.with_cells([[0, 0, 0], [200, 220, 260], [500, 219, 600], [1200, 1300, 1400]])
+}
+
+test "flags are marked in the table, and listed" {
+  var bench = Bench.new(flawed())
+  screen = bench.press("")
+  expect screen.contains("10.95  219▼") and screen.contains("65.00 1300!")
+  expect screen.contains("1 reversal, 2 steep jumps")
+  expect screen.contains("▼ Reversal at 50.0 km/h: 11.00 to 10.95 bar from 10.0 to 20.0 mm")
+}
+
+test "n visits every flag, even two on one cell, and then starts again" {
+  var bench = Bench.new(flawed())
+  for expected in [
+    "Reversal at 50.0", "Steep jump at 50.0", "Steep jump at 20.0", "Reversal at 50.0",
+  ] {
+    _ = bench.press("n")
+    expect ui.highlighted_text(bench.render()).contains(expected)
+  }
+
+  expect screen_after("n").contains("Nothing is flagged.")
+}
