@@ -19,5 +19,6 @@
     [1340, 1430, 1500, 1560, 1610],
     [2140, 2240, 2320, 2390, 2440],
     [3000, 3080, 3140, 3180, 3200]
-  ]
+  ],
+  "reviewed": false
 }

@@ -73,6 +73,22 @@ pub fn App.flag_at_cursor(self, found: [flags.Flag]) -> Size? {
   found.find_where(flag => flag.cell == @cursor)
 }
 
+// Steep jumps don't prevent a review, so the notice points them out.
+pub fn App.toggle_review(edit self) {
+  var map = @map.value
+  if map.is_reviewed {
+    map.clear_review()
+    @notice = :done("The review mark is removed.")
+  } else {
+    map.mark_reviewed() catch e { return @refuse("{e}") }
+    @notice = :done("Marked as reviewed, with {flags.summary(flags.find(map))}.")
+  }
+
+  @map = Frozen.of(map)
+}
+
+fn App.refuse(edit self, take reason: Text) { @notice = :refused(reason) }
+
 // Where the user is looking: at the probe, or else at the cursor.
 pub fn App.focus(self) -> Position {
   @probe else Position {
@@ -105,11 +121,7 @@ pub fn App.ask(edit self, question: Question, text: Str = "") {
 // If the answer is refused, the prompt stays open so that it can be corrected.
 pub fn App.submit(edit self) {
   prompt = (copy @prompt) else return
-  @answer(prompt.question, prompt.text.trim()) catch e {
-    @notice = :refused("{e}")
-    return
-  }
-
+  @answer(prompt.question, prompt.text.trim()) catch e { return @refuse("{e}") }
   @prompt = none
 }
 

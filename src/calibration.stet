@@ -10,14 +10,24 @@ pub type Calibration {
   pub readonly speed: Axis,
   pub readonly pressure: Scale,
   pub readonly cells: List<List<Stored>>,
+  pub readonly is_reviewed: Bool = false,
 }
   claim has_shape(@cells, @pedal.points.size, @speed.points.size)
   claim is_in_range(@cells, @pressure)
+  claim if @is_reviewed { never_falls(@cells, @speed.points.size) }
 
 pub data WrongShape { rows: Size, columns: Size }
 
 WrongShape is Shown {
   fn text(self) -> Text { "the axes call for {@rows} rows of {@columns} cells" }
+}
+
+pub data Reversal { place: Text }
+
+Reversal is Shown {
+  fn text(self) -> Text {
+    "pressure falls with more pedal at {@place}, so this can't be marked as reviewed"
+  }
 }
 
 pub spec fn has_shape(cells: [List<Stored>], rows: Int, columns: Int) -> Bool {
@@ -30,6 +40,12 @@ pub spec fn is_in_range(cells: [List<Stored>], pressure: Scale) -> Bool {
   }
 }
 
+pub spec fn never_falls(cells: [List<Stored>], columns: Int) -> Bool {
+  every row in 1..cells.size {
+    every column in 0..columns { cells[row - 1][column] <= cells[row][column] }
+  }
+}
+
 pub fn Calibration.new(
   take pedal: Axis,
   take speed: Axis,
@@ -39,7 +55,9 @@ pub fn Calibration.new(
   claim succeeds
     == (has_shape(cells, pedal.points.size, speed.points.size) and is_in_range(cells, pressure))
   claim if succeeds { result.pedal == pedal and result.speed == speed }
-  claim if succeeds { result.pressure == pressure and result.cells == cells }
+  claim if succeeds {
+    result.pressure == pressure and result.cells == cells and not result.is_reviewed
+  }
 
   if cells.size != pedal.size() or cells.any(row => row.size != speed.size()) {
     fail WrongShape { rows: pedal.size(), columns: speed.size() }
@@ -58,3 +76,24 @@ pub fn Calibration.at(self, cell: Cell) -> Stored { @cells[cell.row][cell.column
 pub fn Calibration.place(self, cell: Cell) -> Text {
   "{@pedal.label(cell.row)}, {@speed.label(cell.column)}"
 }
+
+pub fn Calibration.mark_reviewed(edit self) {
+  claim succeeds == never_falls(@cells, @speed.points.size)
+  claim if succeeds { @is_reviewed } else { self == old self }
+  claim @pedal == old @pedal
+    and @speed == old @speed
+    and @pressure == old @pressure
+    and @cells == old @cells
+
+  for row in 1..@pedal.size() {
+    for column in 0..@speed.size() {
+      if @cells[row][column] < @cells[row - 1][column] {
+        fail Reversal { place: @place(Cell { row, column }) }
+      }
+    }
+  }
+
+  @is_reviewed = true
+}
+
+pub fn Calibration.clear_review(edit self) { @is_reviewed = false }

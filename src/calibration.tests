@@ -13,3 +13,17 @@ test "a table can't start with a cell that's out of range" {
     [3, 4096, 3],
   ]) fails scale.OutOfRange { value: 4096, .. }
 }
+
+test "a fall of one step in any cell prevents a review" {
+  var cells = samples.small().cells
+  (row, column) = (each(2..4), each(0..3))
+  cells[row][column] = cells[row - 1][column]
+  var level = samples.with_cells(cells)
+  level.mark_reviewed()
+  expect level.is_reviewed
+
+  cells[row][column] -= 1
+  var falling = samples.with_cells(cells)
+  expect falling.mark_reviewed() fails Reversal { .. }
+  expect not falling.is_reviewed
+}

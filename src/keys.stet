@@ -27,6 +27,7 @@ pub fn handle(edit app: App) {
   } else {
     movement(edit app)
     if ui.is_pressed(:char('n'), help: "next flag") { app.next_flag() }
+    if ui.is_pressed(:char('r'), help: "review") { app.toggle_review() }
     if ui.is_pressed(:char('p'), help: "probe") { app.start_probe() }
   }
 

@@ -5,7 +5,14 @@ import ./calibration { Calibration }
 import ./scale { Scale, Stored }
 
 data SavedAxis is Json { scale: Scale, points: List<Stored>, jump_limit: JumpLimit }
-data SavedTable { pedal: SavedAxis, speed: SavedAxis, pressure: Scale, cells: List<List<Stored>> }
+
+data SavedTable {
+  pedal: SavedAxis,
+  speed: SavedAxis,
+  pressure: Scale,
+  cells: List<List<Stored>>,
+  reviewed: Bool = false,
+}
 
 SavedTable is Json { is_saved = true }
 
@@ -22,9 +29,15 @@ pub fn decode(contents: [u8]) -> Calibration {
 
   pedal = decode_axis("pedal", saved.pedal)
   speed = decode_axis("speed", saved.speed)
-  Calibration.new(pedal, speed, saved.pressure, saved.cells) catch e {
+  var map = Calibration.new(pedal, speed, saved.pressure, saved.cells) catch e {
     fail Invalid { reason: "cells: {e}" }
   }
+
+  if saved.reviewed {
+    map.mark_reviewed() catch e { fail Invalid { reason: "reviewed: {e}" } }
+  }
+
+  map
 }
 
 fn decode_axis(name: Str, saved: SavedAxis) -> Axis {
@@ -44,7 +57,8 @@ pub fn encode(map: Calibration) -> Text {
       "pressure": {encode_scale(map.pressure)},
       "cells": [
     {rows}
-      ]
+      ],
+      "reviewed": {map.is_reviewed}
     }
 
     """

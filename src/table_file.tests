@@ -43,3 +43,11 @@ test "a damaged file is refused, or holds a table that can be saved" (at: u16, b
   map = decode(damaged) catch _ { return }
   expect decode(encode(map)) == map
 }
+
+test "the review mark is kept, but a file can't claim one for a table with a reversal" {
+  reviewed = example.replace("false", "true")
+  expect decode(reviewed).is_reviewed and encode(decode(reviewed)) == reviewed
+  expect decode(reviewed.replace("3200", "2439")) fails Invalid {
+    reason: "reviewed: pressure falls with more pedal at 80.0 mm, 200.0 km/h, so this can't be marked as reviewed",
+  }
+}

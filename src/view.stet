@@ -1,20 +1,41 @@
 // What the screen shows.
 import extra/term_ui as ui
-import extra/tui { Style }
+import extra/tui { Color, Style }
 import ./app { App, Question }
 import ./flags { Flag }
 import ./grid
 import ./keys
 import ./response { Position }
 
+// On a screen with fewer rows than this, the table gets all that can be spared.
+const rows_for_extras = 16
+
 // This runs again after every key, so the state may only change inside a handler.
 pub fn show(edit app: App) {
-  table_panel(app)
-  flag_list(app, flags.find(app.map))
-  ui.label(if app.probe is some(at) { probe_text(app, at) } else { selection_text(app) })
-  prompt_line(edit app)
   keys.handle(edit app)
-  notice_or_help(app)
+  ui.with_size((_, rows) => {
+    found = flags.find(app.map)
+    title_line(app, found)
+    table_panel(app)
+    if rows >= rows_for_extras { flag_list(app, found) }
+    ui.label(if app.probe is some(at) { probe_text(app, at) } else { selection_text(app) })
+    prompt_line(edit app)
+    notice_or_help(app, help_rows: if rows >= rows_for_extras { 2 } else { 1 })
+  })
+}
+
+fn title_line(app: App, found: [Flag]) {
+  ui.row(gap: 2, () => {
+    ui.label("Brake map", style: Style { bold: true })
+    ui.spacer()
+    color = if found.first() is some(worst) { grid.flag_mark(worst.kind).1 } else { Color.usual }
+    ui.label(flags.summary(found), style: Style { color })
+    if app.map.is_reviewed {
+      ui.label("REVIEWED", style: Style { color: :green, bold: true })
+    } else {
+      ui.label("not reviewed")
+    }
+  })
 }
 
 fn table_panel(app: App) {
@@ -30,7 +51,7 @@ fn flag_list(app: App, found: [Flag]) {
   current = app.flag_at_cursor(found)
   (first, end) = grid.window(found.size, flag_rows, current else 0)
   if found.is_empty() { return }
-  ui.panel(flags.summary(found), () => {
+  ui.panel("Flags", () => {
     for index in first..end {
       (mark, color) = grid.flag_mark(found[index].kind)
       ui.label("{mark} {found[index].describe(app.map)}", style: Style {
@@ -68,7 +89,7 @@ fn question_text(app: App, question: Question) -> Text {
 }
 
 fn prompt_line(edit app: App) {
-  label = question_text(app, app.prompt?.question else return ui.label(""))
+  label = question_text(app, app.prompt?.question else return)
   edit prompt = app.prompt else return
   var is_submitted = false
   ui.row(gap: 1, () => {
@@ -79,10 +100,10 @@ fn prompt_line(edit app: App) {
   if is_submitted { app.submit() }
 }
 
-fn notice_or_help(app: App) {
+fn notice_or_help(app: App, help_rows: Size) {
   match app.notice {
     some(:done(text)) => ui.text(text, style: Style { color: :green })
     some(:refused(reason)) => ui.text("Refused: {reason}", style: Style { color: :red, bold: true })
-    none => ui.key_help()
+    none => ui.column(height: :at_most(help_rows), () => ui.key_help())
   }
 }

@@ -105,3 +105,18 @@ test "n visits every flag, even two on one cell, and then starts again" {
 
   expect screen_after("n").contains("Nothing is flagged.")
 }
+
+test "r marks a sound table as reviewed, and takes the mark off again" {
+  expect screen_after("r").contains("REVIEWED")
+  expect screen_after("rr").contains("not reviewed")
+}
+
+test "a reversal prevents a review, and a steep jump doesn't" {
+  var falling = Bench.new(flawed())
+  expect falling.press("r")
+    .contains("Refused: pressure falls with more pedal at 20.0 mm, 50.0 km/h")
+  expect not falling.app.map.is_reviewed
+
+  var steep = Bench.new(samples.with_cells([[0, 0, 0], [0, 0, 0], [0, 0, 0], [0, 0, 401]]))
+  expect steep.press("r").contains("Marked as reviewed, with 0 reversals, 1 steep jump.")
+}
