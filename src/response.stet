@@ -1,4 +1,6 @@
 // The pressure that a table requests between its cells.
+part response_order
+
 import ./axis { Axis }
 import ./calibration { Calibration }
 import ./scale { Stored, is_nearest, nearest, rounding_keeps_bounds }
