@@ -16,6 +16,8 @@ pub type Calibration {
   claim is_in_range(@cells, @pressure)
   claim if @is_reviewed { never_falls(@cells, @speed.points.size) }
 
+pub type Direction = pedal | speed
+
 pub data WrongShape { rows: Size, columns: Size }
 
 WrongShape is Shown {

@@ -46,3 +46,11 @@ pub fn Sketch.build(self) -> Calibration {
 
   Calibration.new(pedal, speed, Scale { ..bar, min: -100, max: 100 }, cells)
 }
+
+// The same table with each column sorted, so that it has no reversal.
+pub fn Sketch.build_rising(self) -> Calibration {
+  map = @build()
+  columns = List.filled_by(map.speed.size(), column => map.cells.map(row => row[column]).sorted())
+  cells = List.filled_by(map.pedal.size(), row => columns.map(column => column[row]))
+  Calibration.new(map.pedal, map.speed, map.pressure, cells)
+}
