@@ -2,11 +2,12 @@
 import ./axis { Axis }
 import ./block { Block, Cell }
 import ./calibration { Calibration }
+import ./edits { Change }
 import ./flags
 import ./response { Position }
-import ./scale { Scale, Stored }
+import ./scale { Amount, Scale, Stored }
 
-pub type Question = probe_position
+pub type Question = pressure | factor | probe_position
 pub data Prompt { question: Question, text: Text }
 
 // The outcome of the last key.
@@ -18,6 +19,9 @@ data BadInput { reason: Text }
 BadInput is Shown {
   fn text(self) -> Text { @reason }
 }
+
+// A table to go back to, with a selection that fits it.
+pub data Snapshot { map: Frozen<Calibration>, cursor: Cell, anchor: Cell? }
 
 pub data App {
   // Every key copies the App, so tables are shared.
@@ -31,6 +35,8 @@ pub data App {
   probe: Position? = none,
   prompt: Prompt? = none,
   notice: Notice? = none,
+  past: List<Snapshot> = [],
+  future: List<Snapshot> = [],
 }
 
 pub fn App.new(take map: Calibration) -> App { App { map: Frozen.of(map) } }
@@ -84,7 +90,60 @@ pub fn App.toggle_review(edit self) {
     @notice = :done("Marked as reviewed, with {flags.summary(flags.find(map))}.")
   }
 
+  @commit(map)
+}
+
+pub fn App.change(edit self, change: Change) {
+  @try_change(change) catch e { @refuse("{e}") }
+}
+
+fn App.try_change(edit self, change: Change) {
+  changed = edits.apply(@map, @selection(), change)
+
+  // This keeps the review mark, and leaves nothing to undo.
+  if changed.cells == @map.cells {
+    @notice = :done("No stored value changed.")
+    return
+  }
+
+  cells = @selection().size().with_noun("cell", "cells")
+  what = match change {
+    :set(value) => "Set {cells} to {changed.pressure.both(Int(value))}"
+    :add(steps) => "{if steps > 0 { "Raised" } else { "Lowered" }} {cells} by {changed.pressure.quantity(steps.abs())}"
+    :multiply(factor) => "Scaled {cells} by {factor.text().without_trailing_zeros()}"
+    :smooth(direction) => "Smoothed {cells} along the {direction.name} axis"
+  }
+
+  @commit_edit(changed, what)
+}
+
+fn App.commit_edit(edit self, take map: Calibration, what: Str) {
+  @notice = :done(if @map.is_reviewed { "{what}. It needs a new review." } else { "{what}." })
+  @commit(map)
+}
+
+fn App.commit(edit self, take map: Calibration) {
+  @past.push(@snapshot())
+  @future.clear()
   @map = Frozen.of(map)
+}
+
+fn App.snapshot(self) -> Snapshot { Snapshot { map: @map, cursor: @cursor, anchor: @anchor } }
+
+fn App.restore(edit self, take snapshot: Snapshot) {
+  (@map, @cursor, @anchor) = (snapshot.map, snapshot.cursor, snapshot.anchor)
+}
+
+pub fn App.undo(edit self) {
+  earlier = @past.pop() else return @refuse("there's nothing to undo")
+  @future.push(@snapshot())
+  @restore(earlier)
+}
+
+pub fn App.redo(edit self) {
+  later = @future.pop() else return @refuse("there's nothing to redo")
+  @past.push(@snapshot())
+  @restore(later)
 }
 
 fn App.refuse(edit self, take reason: Text) { @notice = :refused(reason) }
@@ -127,6 +186,14 @@ pub fn App.submit(edit self) {
 
 fn App.answer(edit self, question: Question, text: Str) {
   match question {
+    :pressure => @try_change(:set(steps_typed(@map.pressure, text)))
+    :factor => {
+      factor = Amount.read(text) else fail BadInput {
+        reason: "expected a factor such as 1.05 (8 digits and 10 places at most)",
+      }
+
+      @try_change(:multiply(factor))
+    }
     :probe_position => {
       [pedal, speed] = text.words().list() else fail BadInput {
         reason: "type the pedal travel and the speed, with a space between them",

@@ -25,6 +25,7 @@ pub fn handle(edit app: App) {
   if app.probe is not none {
     probing(edit app)
   } else {
+    editing(edit app)
     movement(edit app)
     if ui.is_pressed(:char('n'), help: "next flag") { app.next_flag() }
     if ui.is_pressed(:char('r'), help: "review") { app.toggle_review() }
@@ -40,6 +41,17 @@ fn typing(edit app: App, question: Question, help: Str) {
   for char in "0123456789.#".chars {
     if ui.is_pressed(:char(char)) { app.ask(question, "{char}") }
   }
+}
+
+fn editing(edit app: App) {
+  typing(edit app, :pressure, "set")
+  if ui.is_pressed(:char('+')) or ui.is_pressed(:char('=')) { app.change(:add(1)) }
+  if ui.is_pressed(:char('-')) { app.change(:add(-1)) }
+  if ui.is_pressed(:char('*'), help: "scale") { app.ask(:factor) }
+  if ui.is_pressed(:char('m'), help: "smooth") { app.change(:smooth(:pedal)) }
+  if ui.is_pressed(:char('M')) { app.change(:smooth(:speed)) }
+  if ui.is_pressed(:char('u'), help: "undo") { app.undo() }
+  if ui.is_pressed(:char('U')) { app.redo() }
 }
 
 fn probing(edit app: App) {

@@ -84,6 +84,8 @@ fn probe_text(app: App, at: Position) -> Text {
 fn question_text(app: App, question: Question) -> Text {
   map = app.map
   match question {
+    :pressure => "Set to ({map.pressure.unit}, or #integer):"
+    :factor => "Multiply by (1.05 adds 5%):"
     :probe_position => "Probe at pedal ({map.pedal.scale.unit}) and speed ({map.speed.scale.unit}):"
   }
 }

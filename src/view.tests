@@ -120,3 +120,46 @@ test "a reversal prevents a review, and a steep jump doesn't" {
   var steep = Bench.new(samples.with_cells([[0, 0, 0], [0, 0, 0], [0, 0, 0], [0, 0, 401]]))
   expect steep.press("r").contains("Marked as reviewed, with 0 reversals, 1 steep jump.")
 }
+
+test "a typed pressure is rounded, and the notice says what was stored" {
+  screen = screen_after("{down}10.53\r")
+  expect screen.contains("Set 1 cell to 10.55 bar (#211).") and screen.contains("10.55  211")
+  expect screen_after("{down} {right}#215\r").contains("Set 2 cells to 10.75 bar (#215).")
+  expect screen_after("{down}10.02\r").contains("No stored value changed.")
+  expect screen_after("{down}99{escape}").contains("10.00 bar (#200)")
+}
+
+test "the keys nudge, scale and smooth the selection" {
+  expect screen_after("{down}++-").contains("10.05 bar (#201)")
+  expect screen_after("a*1.1\r").contains("77.00 1540")
+  expect screen_after("{down}m").contains("11.25 bar (#225)")
+  expect screen_after("{page_down}{right}M").contains("64.15 bar (#1283)")
+}
+
+test "an edit that's refused changes nothing, and keeps the review" {
+  var bench = Bench.new()
+  _ = bench.press("r")
+  before = bench.app.map
+  expect bench.press(each("204.8\r", "\r-1\r", "#4096\r", "-", "a*3\r", "*x\r", "\r\r"))
+    .contains("Refused: ")
+  expect bench.app.map == before
+}
+
+test "an edit takes the review mark off, and undoing it puts it back" {
+  edited = screen_after("r{down}+")
+  expect edited.contains("not reviewed") and edited.contains("It needs a new review.")
+  expect screen_after("r{down}+u").contains("REVIEWED")
+  expect screen_after("r{down}*1\r").contains("REVIEWED")
+}
+
+test "a fall that rounds away isn't a reversal" {
+  expect screen_after("{down}{down}9.98\rr").contains("REVIEWED")
+  expect screen_after("{down}{down}9.97\rr").contains("Refused: pressure falls")
+}
+
+test "undo returns to the edit, and a new edit ends the redo" {
+  expect screen_after("{down}++{right}u").contains("10.0 mm, 0.0 km/h: 10.05 bar (#201)")
+  expect screen_after("{down}++uuU").contains("10.05 bar (#201)")
+  expect screen_after("{down}+u-U").contains("nothing to redo")
+  expect screen_after("u").contains("nothing to undo")
+}
