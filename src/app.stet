@@ -4,10 +4,11 @@ import ./block { Block, Cell }
 import ./calibration { Calibration }
 import ./edits { Change }
 import ./flags
+import ./insertion
 import ./response { Position }
 import ./scale { Amount, Scale, Stored }
 
-pub type Question = pressure | factor | probe_position
+pub type Question = pressure | factor | pedal_point | speed_point | probe_position
 pub data Prompt { question: Question, text: Text }
 
 // The outcome of the last key.
@@ -194,6 +195,20 @@ fn App.answer(edit self, question: Question, text: Str) {
 
       @try_change(:multiply(factor))
     }
+    :pedal_point => {
+      point = stored_typed(@map.pedal.scale, text)
+      grown = insertion.add_pedal_point(@map, point)
+      row = @map.pedal.place_for(point)
+      @commit_edit(grown, "Inserted a row at {grown.pedal.scale.both(point)}")
+      (@cursor.row, @anchor) = (row, none)
+    }
+    :speed_point => {
+      point = stored_typed(@map.speed.scale, text)
+      grown = insertion.add_speed_point(@map, point)
+      column = @map.speed.place_for(point)
+      @commit_edit(grown, "Inserted a column at {grown.speed.scale.both(point)}")
+      (@cursor.column, @anchor) = (column, none)
+    }
     :probe_position => {
       [pedal, speed] = text.words().list() else fail BadInput {
         reason: "type the pedal travel and the speed, with a space between them",
@@ -212,6 +227,8 @@ fn steps_typed(scale: Scale, text: Str) -> i128 {
     reason: "expected a number such as 12.5 (8 digits and 10 places at most), or #250",
   }
 }
+
+fn stored_typed(scale: Scale, text: Str) -> Stored { scale.checked(steps_typed(scale, text)) }
 
 fn position_on(axis: Axis, text: Str) -> Stored {
   position = steps_typed(axis.scale, text)

@@ -18,13 +18,14 @@ pub type Axis {
   claim is_rising(@points)
   claim every point in @points { @scale.min <= point <= @scale.max }
 
-pub type AxisError = too_few_points | not_rising(before: Stored, after: Stored)
+pub type AxisError = too_few_points | not_rising(before: Stored, after: Stored) | duplicate(Text)
 
 AxisError is Shown {
   fn text(self) -> Text {
     match self {
       :too_few_points => "an axis needs at least two points"
       :not_rising(before, after) => "points must increase strictly, but {after} follows {before}"
+      :duplicate(point) => "there's already a point at {point}"
     }
   }
 }
@@ -64,11 +65,35 @@ pub fn Axis.segment_label(self, segment: Size) -> Text {
   "{@scale.number(@points[segment])} to {@label(segment + 1)}"
 }
 
+// The index that a point has, or would have if it were inserted.
+pub fn Axis.place_for(self, point: Stored) -> Size {
+  claim result <= @points.size
+  claim every at in 0..@points.size { (@points[at] < point) == (at < result) }
+
+  @points.partition_point(other => other < point)
+}
+
+pub spec fn Axis.has_room_for(self, point: Int) -> Bool {
+  @scale.min <= point <= @scale.max and every other in @points { other != point }
+}
+
+pub fn Axis.with_point(self, point: Stored) -> Axis {
+  claim succeeds == @has_room_for(point)
+  claim if succeeds {
+    result.points == @points[..@place_for(point)] + [point] + @points[@place_for(point)..]
+  }
+
+  if @index_of(point) is some(index) { fail AxisError.duplicate(@label(index)) }
+  var points = @points
+  points.insert(@place_for(point), @scale.checked(point))
+  Axis { ..self, points }
+}
+
 pub fn Axis.index_of(self, point: Stored) -> Size? {
   claim if result is some(index) { index < @points.size and @points[index] == point }
   claim if result is none { not @points.has(point) }
 
-  index = @points.partition_point(other => other < point)
+  index = @place_for(point)
   if @points.get(index) == point { index } else { none }
 }
 

@@ -50,6 +50,8 @@ fn editing(edit app: App) {
   if ui.is_pressed(:char('*'), help: "scale") { app.ask(:factor) }
   if ui.is_pressed(:char('m'), help: "smooth") { app.change(:smooth(:pedal)) }
   if ui.is_pressed(:char('M')) { app.change(:smooth(:speed)) }
+  if ui.is_pressed(:char('i'), help: "insert") { app.ask(:pedal_point) }
+  if ui.is_pressed(:char('I')) { app.ask(:speed_point) }
   if ui.is_pressed(:char('u'), help: "undo") { app.undo() }
   if ui.is_pressed(:char('U')) { app.redo() }
 }

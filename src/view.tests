@@ -163,3 +163,14 @@ test "undo returns to the edit, and a new edit ends the redo" {
   expect screen_after("{down}+u-U").contains("nothing to redo")
   expect screen_after("u").contains("nothing to undo")
 }
+
+test "i and I insert a point, and put the cursor on it" {
+  expect screen_after("i12.54\r").contains("12.5 mm, 0.0 km/h: 13.75 bar (#275)")
+  expect screen_after("{down}I100\r").contains("10.0 mm, 100.0 km/h: 12.00 bar (#240)")
+  expect screen_after("i100\ru").contains("0.0 mm, 0.0 km/h: 0.00 bar (#0)")
+}
+
+test "a point that rounds onto another, or out of range, is refused" {
+  expect screen_after("i10.04\r").contains("Refused: there's already a point at 10.0 mm")
+  expect screen_after("I255.75\r").contains("Refused: stored value 512 is outside 0 to 511")
+}
