@@ -1,0 +1,115 @@
+// The report of a table's differences from its baseline.
+import codec
+import sha256
+import unicode
+import ./axis { Axis }
+import ./block { Cell }
+import ./calibration { Calibration }
+import ./differences
+import ./flags
+import ./response { Position }
+import ./table_file
+
+// The digest is that of the baseline's file, so that a reader can tell which version was used.
+pub data Baseline { map: Calibration, digest: Text }
+
+pub fn Baseline.decode(contents: [u8]) -> Baseline {
+  Baseline { map: table_file.decode(contents), digest: digest_of(contents) }
+}
+
+fn digest_of(contents: [u8]) -> Text { codec.hex(sha256.sha256(contents)) }
+
+pub fn text(baseline: Baseline, map: Calibration) -> Text {
+  require differences.is_comparable(baseline.map, map)
+
+  found = flags.find(map)
+  cells = differences.differing_cells(baseline.map, map)
+  axes = axis_changes("pedal", baseline.map.pedal, map.pedal, map)
+    + axis_changes("speed", baseline.map.speed, map.speed, map)
+  heading = """
+    Brake calibration report
+
+    SHA-256 of the two files
+      baseline  {baseline.digest}
+      table     {digest_of(table_file.encode(map))}
+
+    The table is {review_state(map)}, and the baseline is {review_state(baseline.map)}.
+
+    """
+  heading
+    + section("Flags: {flags.summary(found)}", found.map(flag => flag.describe(map)))
+    + section("Axis changes: {axes.size}", axes)
+    + section("Cells that differ: {cells.size}", cell_lines(baseline.map, map, cells))
+}
+
+fn review_state(map: Calibration) -> Str {
+  if map.is_reviewed { "reviewed" } else { "not reviewed" }
+}
+
+fn section(title: Str, lines: [Text]) -> Text {
+  "\n{title}\n" + lines.map(line => "  {line}\n").join("")
+}
+
+// The editor only inserts points, but the table may have been edited by hand, or begun from another
+// baseline.
+fn axis_changes(name: Str, before: Axis, after: Axis, map: Calibration) -> List<Text> {
+  var lines = List<Text>()
+  for point in after.points {
+    if before.index_of(point) is none {
+      lines.push("Inserted the {name} point {after.scale.both(point)}")
+    }
+  }
+
+  for point in before.points {
+    if after.index_of(point) is none {
+      lines.push("Removed the {name} point {before.scale.both(point)}")
+    }
+  }
+
+  if before.jump_limit != after.jump_limit {
+    lines.push(
+      "Changed the {name} jump limit from {limit_text(before, map)} to {limit_text(after, map)}"
+    )
+  }
+
+  lines
+}
+
+fn limit_text(axis: Axis, map: Calibration) -> Text {
+  "{map.pressure.quantity(axis.jump_limit.rise)} per {axis.scale.quantity(axis.jump_limit.run)}"
+}
+
+fn cell_lines(baseline: Calibration, map: Calibration, cells: [Cell]) -> List<Text> {
+  if cells.is_empty() { return [] }
+
+  unit = map.pressure.unit
+  var rows: List<List<Text>> = [
+    ["pedal", "speed", "was", "now", "change", "was", "now", "change"],
+    [map.pedal.scale.unit, map.speed.scale.unit, unit, unit, unit, "stored", "stored", "stored"],
+  ]
+  for cell in cells { rows.push(cell_row(baseline, map, cell)) }
+
+  var lines: List<Text> = unicode.format_table(rows, [:right; 8]).lines().map(line => "{line}")
+  if cells.any(cell => differences.baseline_value(baseline, map, cell) is none) {
+    lines.push("A new cell is compared with the baseline's response there, if it has one.")
+  }
+
+  lines
+}
+
+fn cell_row(baseline: Calibration, map: Calibration, cell: Cell) -> List<Text> {
+  at = Position { pedal: map.pedal.points[cell.row], speed: map.speed.points[cell.column] }
+  (now, pressure) = (map.at(cell), map.pressure)
+  var row: List<Text> = [map.pedal.scale.number(at.pedal), map.speed.scale.number(at.speed)]
+  if response.is_inside(baseline, at) {
+    was = response.pressure_at(baseline, at)
+    plus = if now > was { "+" } else { "" }
+    row += [pressure.number(was), pressure.number(now), "{plus}{pressure.number(now - was)}"]
+    row += ["{was}", "{now}", "{plus}{now - was}"]
+  } else {
+    row += ["-", pressure.number(now), "-", "-", "{now}", "-"]
+  }
+
+  if differences.baseline_value(baseline, map, cell) is none { row.push("new") }
+  row
+}
