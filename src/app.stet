@@ -5,6 +5,7 @@ import ./calibration { Calibration }
 import ./edits { Change }
 import ./flags
 import ./insertion
+import ./report { Baseline }
 import ./response { Position }
 import ./scale { Amount, Scale, Stored }
 
@@ -26,6 +27,7 @@ pub data Snapshot { map: Frozen<Calibration>, cursor: Cell, anchor: Cell? }
 
 pub data App {
   // Every key copies the App, so tables are shared.
+  baseline: Frozen<Baseline>,
   map: Frozen<Calibration>,
   cursor: Cell = Cell { row: 0, column: 0 },
   // The corner of the selected block that's opposite the cursor.
@@ -35,12 +37,16 @@ pub data App {
   // While the probe is out, the arrows move it and not the cursor.
   probe: Position? = none,
   prompt: Prompt? = none,
+  // The lines of the report, while it's on the screen.
+  shown_report: Frozen<List<Text>>? = none,
   notice: Notice? = none,
   past: List<Snapshot> = [],
   future: List<Snapshot> = [],
 }
 
-pub fn App.new(take map: Calibration) -> App { App { map: Frozen.of(map) } }
+pub fn App.new(take baseline: Baseline, take map: Calibration) -> App {
+  App { baseline: Frozen.of(baseline), map: Frozen.of(map) }
+}
 
 // The cells that an edit applies to.
 pub fn App.selection(self) -> Block { Block.between(@anchor else @cursor, @cursor) }
@@ -148,6 +154,10 @@ pub fn App.redo(edit self) {
 }
 
 fn App.refuse(edit self, take reason: Text) { @notice = :refused(reason) }
+
+pub fn App.show_report(edit self) {
+  @shown_report = Frozen.of(report.text(@baseline, @map).lines().map(line => "{line}"))
+}
 
 // Where the user is looking: at the probe, or else at the cursor.
 pub fn App.focus(self) -> Position {

@@ -2,6 +2,7 @@
 import extra/tui { Color, Frame, Style }
 import ./app { App }
 import ./block { Block, Cell }
+import ./differences
 import ./flags { Flag, Kind }
 import ./scale { Scale, Stored }
 
@@ -94,7 +95,7 @@ fn cell_mark(app: App, cell: Cell) -> (Str, Color) {
     if flag.is_raised(app.map) { return flag_mark(kind) }
   }
 
-  (" ", :usual)
+  if differences.differs(app.baseline.map, app.map, cell) { ("*", :cyan) } else { (" ", :usual) }
 }
 
 fn heading_style(is_lit: Bool) -> Style { Style { bold: true, underline: is_lit } }

@@ -22,12 +22,15 @@ pub fn handle(edit app: App) {
     return
   }
 
-  if app.probe is not none {
+  if app.shown_report is not none {
+    if ui.is_pressed(:escape, help: "back") or ui.is_pressed(:char('d')) { app.shown_report = none }
+  } else if app.probe is not none {
     probing(edit app)
   } else {
     editing(edit app)
     movement(edit app)
     if ui.is_pressed(:char('n'), help: "next flag") { app.next_flag() }
+    if ui.is_pressed(:char('d'), help: "differences") { app.show_report() }
     if ui.is_pressed(:char('r'), help: "review") { app.toggle_review() }
     if ui.is_pressed(:char('p'), help: "probe") { app.start_probe() }
   }

@@ -8,7 +8,7 @@ import system
 import terminal
 import extra/term_ui as ui
 import ./app { App }
-import ./table_file
+import ./report { Baseline }
 import ./view
 
 // Edits a table of brake pressure against pedal travel and speed.
@@ -36,11 +36,11 @@ fn run_on_screen(edit app: App) -> ui.Ending {
 
 fn main() -> u8 {
   options = cli.read<Options>("brakemap") catch e { return cli.report(e) }
-  baseline = table_file.decode(io.read(options.baseline.path())) catch e {
+  baseline = Baseline.decode(io.read(options.baseline.path())) catch e {
     return io.report(1, "brakemap: {system.unquoted_line("{e}")}")
   }
 
-  var app = App.new(baseline)
+  var app = App.new(baseline, baseline.map)
   ending = run_on_screen(edit app) catch e {
     return io.report(1, "brakemap: can't use the terminal: {e}")
   }

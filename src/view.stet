@@ -2,6 +2,7 @@
 import extra/term_ui as ui
 import extra/tui { Color, Style }
 import ./app { App, Question }
+import ./differences
 import ./flags { Flag }
 import ./grid
 import ./keys
@@ -16,9 +17,14 @@ pub fn show(edit app: App) {
   ui.with_size((_, rows) => {
     found = flags.find(app.map)
     title_line(app, found)
-    table_panel(app)
-    if rows >= rows_for_extras { flag_list(app, found) }
-    ui.label(if app.probe is some(at) { probe_text(app, at) } else { selection_text(app) })
+    if app.shown_report is some(lines) {
+      ui.panel("Differences", () => ui.scroll_list("report", lines.size, at => ui.label(lines[at])))
+    } else {
+      table_panel(app)
+      if rows >= rows_for_extras { flag_list(app, found) }
+      ui.label(if app.probe is some(at) { probe_text(app, at) } else { selection_text(app) })
+    }
+
     prompt_line(edit app)
     notice_or_help(app, help_rows: if rows >= rows_for_extras { 2 } else { 1 })
   })
@@ -71,8 +77,14 @@ fn selection_text(app: App) -> Text {
       + " {map.speed.label(block.left)} to {map.speed.label(block.right)}"
   }
 
-  value = map.cells[app.cursor.row][app.cursor.column]
-  "{map.place(app.cursor)}: {map.pressure.both(value)}"
+  value = map.at(app.cursor)
+  comparison = match differences.baseline_value(app.baseline.map, map, app.cursor) {
+    some(was) if was == value => ""
+    some(was) => ", baseline {map.pressure.both(was)}"
+    none => ", not in the baseline"
+  }
+
+  "{map.place(app.cursor)}: {map.pressure.both(value)}{comparison}"
 }
 
 fn probe_text(app: App, at: Position) -> Text {

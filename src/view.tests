@@ -1,6 +1,7 @@
 // A Session runs the view with no terminal.
 import extra/tui { Frame }
 import ./calibration { Calibration }
+import ./report { Baseline }
 import ./samples
 
 const up = "\x1b[A"
@@ -15,7 +16,7 @@ const escape = "\x1b"
 type Bench { app: App, session: ui.Session }
 
 fn Bench.new(map: Calibration = samples.small(), size: (Int, Int) = (80, 24)) -> Bench {
-  Bench { app: App.new(map), session: ui.Session.new(size) }
+  Bench { app: App.new(Baseline { map, digest: "" }, map), session: ui.Session.new(size) }
 }
 
 fn Bench.render(edit self) -> Frame {
@@ -173,4 +174,17 @@ test "i and I insert a point, and put the cursor on it" {
 test "a point that rounds onto another, or out of range, is refused" {
   expect screen_after("i10.04\r").contains("Refused: there's already a point at 10.0 mm")
   expect screen_after("I255.75\r").contains("Refused: stored value 512 is outside 0 to 511")
+}
+
+test "a cell that differs from the baseline is marked, and says what it was" {
+  screen = screen_after("{down}+")
+  expect screen.contains("10.05  201*") and screen.contains("(#201), baseline 10.00 bar (#200)")
+  expect not screen_after("{down}+-").contains("200*")
+  expect screen_after("i5\r").contains("(#100), not in the baseline")
+}
+
+test "d shows the report, which scrolls, and no key edits the table behind it" {
+  expect screen_after("{down}+d").contains("Cells that differ: 1")
+  expect screen_after("a+d{end}").contains("40.0  150.0  70.00  70.05")
+  expect screen_after("d+{down}{escape}").contains("0.0 mm, 0.0 km/h: 0.00 bar (#0)")
 }
