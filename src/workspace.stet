@@ -1,0 +1,81 @@
+// The folder that holds the table that's being tuned, and its report.
+import io
+import ./calibration { Calibration }
+import ./differences
+import ./report { Baseline }
+import ./table_file
+
+const lock_wait = 5s
+
+pub type Workspace {
+  folder: Path,
+  // What table.json held when this editor last read or wrote it, or none if it was missing.
+  known_table: Frozen<List<u8>>?,
+}
+
+pub data Opened {
+  workspace: Workspace,
+  baseline: Baseline,
+  map: Calibration,
+  is_report_stale: Bool,
+}
+
+pub data CantOpen { reason: Text }
+pub data ChangedElsewhere {}
+
+CantOpen is Shown {
+  fn text(self) -> Text { @reason }
+}
+
+fn read_if_there(path: Path) -> List<u8>? {
+  io.read(path) catch io.Error { reason: :missing, .. } { return none }
+}
+
+// Carries on from the table in the folder, or else starts from the baseline. It writes nothing.
+pub fn open(baseline_file: Path, folder: Path) -> Opened {
+  if io.is_within(baseline_file, folder) {
+    fail CantOpen { reason: "keep the baseline outside FOLDER, so that saving can't replace it" }
+  }
+
+  baseline = Baseline.decode(io.read(baseline_file)) catch table_file.Invalid(e) {
+    fail CantOpen { reason: "{baseline_file.display()}: {e}" }
+  }
+
+  table_path: Path = "{folder}/table.json"
+  contents = read_if_there(table_path) else {
+    workspace = Workspace { folder, known_table: none }
+    return Opened { workspace, baseline, map: baseline.map, is_report_stale: false }
+  }
+
+  map = table_file.decode(contents) catch e {
+    fail CantOpen { reason: "{table_path.display()}: {e}" }
+  }
+
+  if not differences.is_comparable(baseline.map, map) {
+    fail CantOpen {
+      reason: "{table_path.display()}: its units, steps or ranges aren't the baseline's",
+    }
+  }
+
+  is_report_stale = contents != table_file.encode(map).bytes
+    or read_if_there("{folder}/report.txt") != report.text(baseline, map).into_bytes()
+  workspace = Workspace { folder, known_table: Frozen.of(contents) }
+  Opened { workspace, baseline, map, is_report_stale }
+}
+
+// Unless `overwrites` is true, this refuses to replace a table that someone else has put there.
+pub fn Workspace.save(edit self, baseline: Baseline, map: Calibration, overwrites: Bool = false) {
+  (contents, report_text) = (table_file.encode(map).into_bytes(), report.text(baseline, map))
+  io.make_folders(@folder)
+  _lock = io.lock("{@folder}/", wait: lock_wait)
+  if not overwrites and read_if_there("{@folder}/table.json") is some(found) {
+    if found != contents and @known_table?.value != found { fail ChangedElsewhere {} }
+  }
+
+  // Two files can't be replaced at once. In this order, a crash can leave no report, but never one
+  // about another table.
+  io.remove("{@folder}/report.txt")
+  io.save("{@folder}/table.json", contents)
+  @known_table = Frozen.of(contents)
+  io.save("{@folder}/report.txt", report_text)
+}

@@ -1,0 +1,121 @@
+import sim
+import system { FakeDisk, FakeLog }
+import tasks
+import ./block { Block }
+import ./edits
+import ./samples
+
+fn disk_with_baseline() -> FakeDisk {
+  var disk = FakeDisk.new()
+  disk.files["base.json"] = table_file.encode(samples.small()).into_bytes()
+  disk
+}
+
+with Fs, Disk, FileInfo, FileControl = disk_with_baseline(), Log = FakeLog.new()
+
+fn reopen() -> Opened { open("base.json", "work") }
+
+// The baseline, with its last cell raised.
+fn raised(steps: Int) -> Calibration {
+  edits.apply(samples.small(), Block { top: 3, left: 2, bottom: 3, right: 2 }, :add(steps))
+}
+
+fn Opened.save(edit self, map: Calibration, overwrites: Bool = false) {
+  @workspace.save(@baseline, map, overwrites)
+}
+
+fn save_new_session(map: Calibration) {
+  var session = reopen()
+  session.save(map)
+}
+
+test "a later session carries on, and its report covers the earlier one too" {
+  expect reopen().map == samples.small() and not io.exists("work")
+  save_new_session(raised(1))
+  expect reopen().map == raised(1) and not reopen().is_report_stale
+  save_new_session(raised(3))
+  expect io.read_text("work/report.txt").contains("1400    1403      +3")
+  expect io.read_text("base.json") == table_file.encode(samples.small())
+}
+
+test "a report that's missing, or is about another baseline, is noticed" {
+  save_new_session(raised(1))
+  if each(true, false) {
+    io.remove("work/report.txt")
+  } else {
+    io.save("base.json", table_file.encode(raised(2)))
+  }
+
+  expect reopen().is_report_stale
+}
+
+test "it won't open what it couldn't save safely" {
+  save_new_session(raised(1))
+  expect open("work/table.json", "work") fails CantOpen { .. }
+
+  io.save("work/table.json", table_file.encode(raised(1)).replace("0.05", "0.1"))
+  expect reopen() fails CantOpen {
+    reason: "work/table.json: its units, steps or ranges aren't the baseline's",
+  }
+
+  io.save("work/table.json", "shopping list")
+  expect reopen() fails CantOpen { .. }
+}
+
+test "someone else's table is only replaced on request" {
+  var session = reopen()
+  session.save(raised(1))
+  session.save(raised(2))
+  save_new_session(raised(3))
+  expect session.save(raised(4)) fails ChangedElsewhere {}
+  expect reopen().map == raised(3) and not reopen().is_report_stale
+
+  session.save(raised(4), overwrites: true)
+  expect reopen().map == raised(4)
+}
+
+fn is_saved(take session: Opened, map: Calibration) -> Bool {
+  session.save(map) catch ChangedElsewhere(_) { return false }
+  true
+}
+
+test "of two editors that save at once, one succeeds and the other is told" {
+  session = reopen()
+  (first, second) = simulate(only: [], () => {
+    tasks.all(() => is_saved(session, raised(1)), () => is_saved(session, raised(2)))
+  })
+
+  expect first != second
+  expect reopen().map == raised(if first { 1 } else { 2 }) and not reopen().is_report_stale
+}
+
+// Tries to replace `raised(1)`, and says whether that succeeded.
+fn try_second_save() -> Bool {
+  save_new_session(raised(2)) catch _ { return false }
+  true
+}
+
+// The table is the old one or the new one, and any report is about it.
+fn is_intact(was_confirmed: Bool) -> Bool {
+  after = reopen()
+  if was_confirmed { return after.map == raised(2) and not after.is_report_stale }
+  (after.map == raised(1) or after.map == raised(2))
+    and after.is_report_stale != io.exists("work/report.txt")
+}
+
+test "a crash or a failing disk leaves the folder intact" {
+  save_new_session(raised(1))
+  was_confirmed = simulate(() => sim.with_crashes(try_second_save))
+  Disk.restart(Sim.below(9))
+  expect is_intact(was_confirmed)
+}
+
+test "a power cut at any point of a save leaves the folder intact" {
+  save_new_session(raised(1))
+  changes = each(0..=30)
+  Fs.power_loss_after = changes
+  was_confirmed = try_second_save()
+  Disk.restart(each(0..4))
+  expect is_intact(was_confirmed)
+  expect was_confirmed or changes < 30  // The cuts reach past the end of the save.
+}
