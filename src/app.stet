@@ -12,8 +12,11 @@ import ./scale { Amount, Scale, Stored }
 pub type Question = pressure | factor | pedal_point | speed_point | probe_position
 pub data Prompt { question: Question, text: Text }
 
+pub type SaveRequest = careful | overwriting
+pub type Dialog = confirm_quit | confirm_overwrite
+
 // The outcome of the last key.
-pub type Notice = done(Text) | refused(Text)
+pub type Notice = done(Text) | refused(Text) | warning(Text)
 
 // A reason to refuse what was typed, before it gets as far as the table.
 data BadInput { reason: Text }
@@ -29,6 +32,8 @@ pub data App {
   // Every key copies the App, so tables are shared.
   baseline: Frozen<Baseline>,
   map: Frozen<Calibration>,
+  // The table that needs no saving, or none if the files can't be relied on.
+  saved: Frozen<Calibration>?,
   cursor: Cell = Cell { row: 0, column: 0 },
   // The corner of the selected block that's opposite the cursor.
   anchor: Cell? = none,
@@ -37,6 +42,9 @@ pub data App {
   // While the probe is out, the arrows move it and not the cursor.
   probe: Position? = none,
   prompt: Prompt? = none,
+  dialog: Dialog? = none,
+  // main carries this out, before the next key is read.
+  save_request: SaveRequest? = none,
   // The lines of the report, while it's on the screen.
   shown_report: Frozen<List<Text>>? = none,
   notice: Notice? = none,
@@ -45,8 +53,11 @@ pub data App {
 }
 
 pub fn App.new(take baseline: Baseline, take map: Calibration) -> App {
-  App { baseline: Frozen.of(baseline), map: Frozen.of(map) }
+  opened = Frozen.of(map)
+  App { baseline: Frozen.of(baseline), map: opened, saved: opened }
 }
+
+pub fn App.has_unsaved_changes(self) -> Bool { @saved != @map }
 
 // The cells that an edit applies to.
 pub fn App.selection(self) -> Block { Block.between(@anchor else @cursor, @cursor) }

@@ -35,7 +35,10 @@ pub fn handle(edit app: App) {
     if ui.is_pressed(:char('p'), help: "probe") { app.start_probe() }
   }
 
-  if ui.is_pressed(:char('q'), help: "quit") { ui.quit() }
+  if ui.is_pressed(:char('s'), help: "save") { app.save_request = :careful }
+  if ui.is_pressed(:char('q'), help: "quit") {
+    if app.has_unsaved_changes() { app.dialog = :confirm_quit } else { ui.quit() }
+  }
 }
 
 // Enter opens a prompt, and so does the first character of a number.

@@ -1,6 +1,7 @@
-// brakemap BASELINE
+// brakemap BASELINE FOLDER
 //
-// Shows a brake calibration table on the terminal until the user quits.
+// Edits a brake calibration table on the terminal. Saving writes table.json and report.txt in
+// FOLDER.
 import cli
 import io
 import screen_io { ScreenIo }
@@ -8,24 +9,57 @@ import system
 import terminal
 import extra/term_ui as ui
 import ./app { App }
-import ./report { Baseline }
+import ./table_file
 import ./view
+import ./workspace { ChangedElsewhere, Opened, Workspace }
 
-// Edits a table of brake pressure against pedal travel and speed.
-data Options { baseline: cli.File }
+// Edits a table of brake pressure against pedal travel and speed. It starts from FOLDER/table.json,
+// or from BASELINE if that isn't there yet. BASELINE is never changed.
+data Options { baseline: cli.File, folder: cli.File }
 
-Options is cli.Cli { baseline as "BASELINE" }
+Options is cli.Cli { baseline as "BASELINE", folder as "FOLDER" }
 
 // How long the program has to finish after a signal such as SIGTERM.
 const time_to_stop = 5s
 
+type State { app: App, workspace: Workspace }
+
+fn State.new(take opened: Opened) -> State {
+  var app = App.new(opened.baseline, opened.map)
+  if opened.is_report_stale {
+    app.saved = none
+    app.notice = :warning("report.txt is missing or out of date. Press s to write it.")
+  }
+
+  State { app, workspace: opened.workspace }
+}
+
+fn State.save_if_requested(edit self) {
+  request = @app.save_request.take() else return
+
+  // A save that fails may have been partly done.
+  @app.saved = none
+  @workspace.save(@app.baseline, @app.map, overwrites: request is :overwriting) catch e {
+    match e {
+      ChangedElsewhere(_) => @app.dialog = :confirm_overwrite
+      io.Error(reason) => @app.notice = :warning("Not saved: {reason}")
+    }
+
+    return
+  }
+
+  @app.saved = @app.map
+  @app.notice = :done("Saved table.json and report.txt.")
+}
+
 // Takes over the terminal, runs the view until it ends, and then puts the terminal back.
-fn run_on_screen(edit app: App) -> ui.Ending {
+fn State.run_on_screen(edit self) -> ui.Ending {
   // Leaving the mouse to the terminal lets people copy numbers from the screen.
   options = ui.Options { uses_mouse: false, uses_alt: false }
   (ending, received) = terminal.full_screen(time_to_stop, screen => with ScreenIo = screen.io() {
-    ui.run(edit app, options, (edit draft, edit provider) => with ui.View = edit provider {
-      view.show(edit draft)
+    ui.run(edit self, options, (edit draft, edit provider) => with ui.View = edit provider {
+      view.show(edit draft.app)
+      draft.save_if_requested()
     })
   })
 
@@ -34,19 +68,31 @@ fn run_on_screen(edit app: App) -> ui.Ending {
   ending
 }
 
+// The user didn't choose to save these changes or to lose them, so they go in a file of their own.
+fn State.rescue(self) {
+  is_untouched = @app.past.is_empty() and @app.future.is_empty()
+  if is_untouched or not @app.has_unsaved_changes() { return }
+  path = @workspace.rescue(@app.map) catch e {
+    Console.print(table_file.encode(@app.map))
+    return Log.line("brakemap: can't keep your changes, so the table is printed above: {e}")
+  }
+
+  Log.line("brakemap: your unsaved changes are in {path.display()}")
+}
+
 fn main() -> u8 {
   options = cli.read<Options>("brakemap") catch e { return cli.report(e) }
-  baseline = Baseline.decode(io.read(options.baseline.path())) catch e {
+  opened = workspace.open(options.baseline.path(), options.folder.path()) catch e {
     return io.report(1, "brakemap: {system.unquoted_line("{e}")}")
   }
 
-  var app = App.new(baseline, baseline.map)
-  ending = run_on_screen(edit app) catch e {
+  var state = State.new(opened)
+  ending = state.run_on_screen() catch e {
+    state.rescue()
     return io.report(1, "brakemap: can't use the terminal: {e}")
   }
 
-  match ending {
-    :quit => 0
-    :interrupted => 130  // as a shell reports Ctrl-C
-  }
+  if ending is :quit { return 0 }
+  state.rescue()
+  130  // as a shell reports Ctrl-C
 }

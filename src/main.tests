@@ -1,6 +1,8 @@
 // These tests run the real main on a simulated machine.
 import extra/tui
-import server/scenarios { CommandResult, HostProcess, becomes_true, run_command, start_command }
+import server/scenarios {
+  CommandResult, HostProcess, becomes_true, read_file, run_command, start_command, write_file,
+}
 
 const example: [u8] = embed "../examples/baseline.json"
 
@@ -21,7 +23,7 @@ fn press(editor: HostProcess, keys: Str, expected: Str) {
 }
 
 fn start_editor() -> HostProcess {
-  editor = start_command("base.json", has_terminal: true)
+  editor = start_command("base.json work", has_terminal: true)
   press(editor, "", "160.00 3200")
   editor
 }
@@ -38,7 +40,7 @@ test "Ctrl-C isn't a success" with scenarios {
   with_example(() => {
     editor = start_editor()
     editor.type_text("\x03")
-    expect editor.wait_for_exit(5s) == 130
+    expect editor.wait_for_exit(5s) == 130 and read_file("work/unsaved-1.json") is none
   })
 }
 
@@ -53,13 +55,107 @@ test "the terminal is put back after SIGTERM" with scenarios {
 test "it says why it can't start" with scenarios {
   with_example(() => {
     expect run_command("").exit_code == 2
-    expect run_command("other.json") == CommandResult {
+    expect run_command("other.json work") == CommandResult {
       exit_code: 1,
       stderr: "brakemap: \"other.json\": no such file or folder\n",
     }
 
-    without_terminal = run_command("base.json")
+    without_terminal = run_command("base.json work")
     expect without_terminal.exit_code == 1
     expect without_terminal.stderr.contains("can't use the terminal")
+  })
+}
+
+// The stored integer at no pedal and no speed, in a saved table.
+fn first_cell(file: Str) -> Int? { table_file.decode(try read_file(file)).cells[0][0] }
+
+test "s saves the table and the report, and the next run carries on" with scenarios {
+  with_example(() => {
+    editor = start_editor()
+    press(editor, "0.1\r", "unsaved")
+    press(editor, "rs", "Saved table.json and report.txt.")
+    expect not screen(editor).contains("unsaved")
+    editor.type_text("q")
+    expect editor.wait_for_exit(5s) == 0 and first_cell("work/table.json") == 2
+    expect (read_file("work/report.txt") else "").contains("0.0    0.0  0.00  0.10   +0.10")
+
+    again = start_editor()
+    expect screen(again).contains("REVIEWED") and screen(again).contains("0.10    2*")
+    again.type_text("+sq")
+    expect again.wait_for_exit(5s) == 0 and first_cell("work/table.json") == 3
+  })
+}
+
+test "q asks before it loses changes" with scenarios {
+  with_example(() => {
+    editor = start_editor()
+    press(editor, "+q", "Quit without saving?")
+    press(editor, "+n+", "(#2)")
+    editor.type_text("qy")
+    expect editor.wait_for_exit(5s) == 0
+    expect first_cell("work/table.json") is none and first_cell("work/unsaved-1.json") is none
+  })
+}
+
+test "a save that fails says so, and can be tried again" with scenarios {
+  with_example(() => {
+    editor = start_editor()
+    scenarios.set_disk_fault(:full)
+    press(editor, "+s", "Not saved: ")
+    expect screen(editor).contains("unsaved")
+    scenarios.set_disk_fault(:ok)
+    press(editor, "s", "Saved table.json")
+    expect first_cell("work/table.json") == 1
+  })
+}
+
+test "a second editor asks before it replaces the first one's table" with scenarios {
+  with_example(() => {
+    (first, second) = (start_editor(), start_editor())
+    press(first, "+s", "Saved table.json")
+    press(second, "++s", "Replace table.json?")
+    expect first_cell("work/table.json") == 1
+    press(second, "y", "Saved table.json")
+    expect first_cell("work/table.json") == 2
+  })
+}
+
+test "Ctrl-C and signals keep unsaved changes, each in a new file" with scenarios {
+  with_example(() => {
+    first = start_editor()
+    first.type_text("+\x03")
+    expect first.wait_for_exit(5s) == 130
+
+    second = start_editor()
+    press(second, "++", "(#2)")
+    second.signal(each(:term, :hup))
+    expect second.wait_for_exit(10s) is not none
+    expect first_cell("work/unsaved-1.json") == 1 and first_cell("work/unsaved-2.json") == 2
+    expect first_cell("work/table.json") is none
+  })
+}
+
+test "a table whose report is missing opens with a warning" with scenarios {
+  with_example(() => {
+    write_file("work/table.json", example)
+    expect screen(start_editor()).contains("report.txt is missing or out of date")
+  })
+}
+
+test "undoing past a save is an unsaved change too" with scenarios {
+  with_example(() => {
+    editor = start_editor()
+    editor.type_text("+su\x03")
+    expect editor.wait_for_exit(5s) == 130
+    expect first_cell("work/table.json") == 1 and first_cell("work/unsaved-1.json") == 0
+  })
+}
+
+test "changes that can't be kept are printed" with scenarios {
+  with_example(() => {
+    editor = start_editor()
+    scenarios.set_disk_fault(:full)
+    editor.type_text("+\x03")
+    expect editor.wait_for_exit(5s) == 130 and editor.terminal_output().contains("[   1,    0,")
   })
 }

@@ -2,6 +2,7 @@
 import extra/term_ui as ui
 import extra/tui { Color, Style }
 import ./app { App, Question }
+import ./dialogs
 import ./differences
 import ./flags { Flag }
 import ./grid
@@ -28,11 +29,14 @@ pub fn show(edit app: App) {
     prompt_line(edit app)
     notice_or_help(app, help_rows: if rows >= rows_for_extras { 2 } else { 1 })
   })
+
+  if app.dialog is some(dialog) { dialogs.show(edit app, dialog) }
 }
 
 fn title_line(app: App, found: [Flag]) {
   ui.row(gap: 2, () => {
     ui.label("Brake map", style: Style { bold: true })
+    if app.has_unsaved_changes() { ui.label("unsaved", style: Style { color: :cyan }) }
     ui.spacer()
     color = if found.first() is some(worst) { grid.flag_mark(worst.kind).1 } else { Color.usual }
     ui.label(flags.summary(found), style: Style { color })
@@ -119,6 +123,7 @@ fn prompt_line(edit app: App) {
 fn notice_or_help(app: App, help_rows: Size) {
   match app.notice {
     some(:done(text)) => ui.text(text, style: Style { color: :green })
+    some(:warning(text)) => ui.text(text, style: Style { color: :red, bold: true })
     some(:refused(reason)) => ui.text("Refused: {reason}", style: Style { color: :red, bold: true })
     none => ui.column(height: :at_most(help_rows), () => ui.key_help())
   }

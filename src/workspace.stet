@@ -63,6 +63,25 @@ pub fn open(baseline_file: Path, folder: Path) -> Opened {
   Opened { workspace, baseline, map, is_report_stale }
 }
 
+// Keeps work that wasn't saved under a name that's free, and returns its path.
+pub fn Workspace.rescue(self, map: Calibration) -> Path {
+  io.make_folders(@folder)
+  var number = 0
+  loop {
+    number += 1
+    path: Path = "{@folder}/unsaved-{number}.json"
+    io.save_new(
+      path,
+      table_file.encode(map),
+      wait: lock_wait,
+    ) catch io.Error { reason: :exists, .. } {
+      continue
+    }
+
+    return path
+  }
+}
+
 // Unless `overwrites` is true, this refuses to replace a table that someone else has put there.
 pub fn Workspace.save(edit self, baseline: Baseline, map: Calibration, overwrites: Bool = false) {
   (contents, report_text) = (table_file.encode(map).into_bytes(), report.text(baseline, map))

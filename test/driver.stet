@@ -8,7 +8,7 @@ const patience = 60s
 
 pub type Editor { child: exec.Child, screen: tui.Pane }
 
-// Starts the editor on base.json, in the working folder.
+// Starts the editor on base.json and work/, in the working folder.
 pub fn Editor.start() -> Editor {
   program = settings.program("PROGRAM") else panic("PROGRAM isn't set")
   options = exec.Start {
@@ -19,7 +19,7 @@ pub fn Editor.start() -> Editor {
     input_permit: exec.any_input(),
   }
 
-  :started(child) = exec.start("{program} base.json", options) else panic("it didn't start")
+  :started(child) = exec.start("{program} base.json work", options) else panic("it didn't start")
   var editor = Editor { child, screen: tui.Pane.new(80, 24, 0) }
   editor.press("", "Pressure")
   editor
