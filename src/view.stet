@@ -2,6 +2,7 @@
 import extra/term_ui as ui
 import extra/tui { Color, Style }
 import ./app { App, Question }
+import ./chart
 import ./dialogs
 import ./differences
 import ./flags { Flag }
@@ -21,8 +22,15 @@ pub fn show(edit app: App) {
     if app.shown_report is some(lines) {
       ui.panel("Differences", () => ui.scroll_list("report", lines.size, at => ui.label(lines[at])))
     } else {
-      table_panel(app)
-      if rows >= rows_for_extras { flag_list(app, found) }
+      if rows >= rows_for_extras {
+        // The table takes what it needs, up to about half of the screen.
+        table_panel(app, height: :fixed(min(app.map.pedal.size() + 3, rows * 3 / 5 - 2)))
+        response_panel(app)
+        flag_list(app, found, rows / 10)
+      } else {
+        table_panel(app, height: :fill)
+      }
+
       ui.label(if app.probe is some(at) { probe_text(app, at) } else { selection_text(app) })
     }
 
@@ -48,28 +56,31 @@ fn title_line(app: App, found: [Flag]) {
   })
 }
 
-fn table_panel(app: App) {
+fn table_panel(app: App, height: ui.Length) {
   map = app.map
   title = "Pressure ({map.pressure.unit}) by pedal ↓ ({map.pedal.scale.unit})"
     + " and speed → ({map.speed.scale.unit}), with stored integers"
-  ui.panel(title, height: :fill, () => ui.canvas((edit frame) => grid.draw(edit frame, app)))
+  ui.panel(title, height: height, () => ui.canvas((edit frame) => grid.draw(edit frame, app)))
 }
 
-const flag_rows = 3
-
-fn flag_list(app: App, found: [Flag]) {
-  current = app.flag_at_cursor(found)
-  (first, end) = grid.window(found.size, flag_rows, current else 0)
-  if found.is_empty() { return }
-  ui.panel("Flags", () => {
-    for index in first..end {
-      (mark, color) = grid.flag_mark(found[index].kind)
-      ui.label("{mark} {found[index].describe(app.map)}", style: Style {
-        color,
-        reverse: index == current,
-      })
-    }
+fn response_panel(app: App) {
+  focus = app.focus()
+  title = "Response at {app.map.speed.scale.quantity(focus.speed)}, with the baseline dotted"
+  ui.panel(title, height: :fill, () => {
+    ui.canvas((edit frame) => chart.draw(edit frame, app.map, app.baseline.map, focus))
   })
+}
+
+fn flag_list(app: App, found: [Flag], rows: Size) {
+  current = app.flag_at_cursor(found)
+  (first, end) = grid.window(found.size, rows, current else 0)
+  for index in first..end {
+    (mark, color) = grid.flag_mark(found[index].kind)
+    ui.label("{mark} {found[index].describe(app.map)}", style: Style {
+      color,
+      reverse: index == current,
+    })
+  }
 }
 
 fn selection_text(app: App) -> Text {

@@ -188,3 +188,8 @@ test "d shows the report, which scrolls, and no key edits the table behind it" {
   expect screen_after("a+d{end}").contains("40.0  150.0  70.00  70.05")
   expect screen_after("d+{down}{escape}").contains("0.0 mm, 0.0 km/h: 0.00 bar (#0)")
 }
+
+test "the chart follows the cursor's speed, or the probe's" {
+  expect screen_after(right).contains("Response at 50.0 km/h")
+  expect screen_after("p5 75\r").contains("Response at 75.0 km/h")
+}
