@@ -13,7 +13,7 @@ pub type Question = pressure | factor | pedal_point | speed_point | probe_positi
 pub data Prompt { question: Question, text: Text }
 
 pub type SaveRequest = careful | overwriting
-pub type Dialog = confirm_quit | confirm_overwrite
+pub type Dialog = help | confirm_quit | confirm_overwrite
 
 // The outcome of the last key.
 pub type Notice = done(Text) | refused(Text) | warning(Text)

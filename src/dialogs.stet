@@ -2,8 +2,33 @@
 import extra/term_ui as ui
 import ./app { App, Dialog }
 
+const key_guide: List<(Text, Text)> = [
+  ("arrows", "move; Home, End, PgUp and PgDn go to the edges"),
+  ("Space  a", "start or drop a block, select everything"),
+  ("0-9  Enter", "type a pressure, or # and a stored integer"),
+  (">  <", "raise or lower by one step"),
+  ("*", "scale by a factor"),
+  ("m  M", "smooth along pedal travel, along speed"),
+  ("i  I", "insert a pedal point, a speed point"),
+  ("u  U", "undo, redo"),
+  ("p", "probe: type a position, or use arrows (Shift: one step)"),
+  ("n", "go to the next flag"),
+  ("d", "show the differences from the baseline"),
+  ("r", "mark as reviewed, or take the mark off"),
+  ("s  q", "save, quit"),
+]
+
 pub fn show(edit app: App, dialog: Dialog) {
   match dialog {
+    :help => ui.dialog("help", "Keys", width: :fixed(72), gap: 1, () => {
+      ui.column(() => {
+        for (keys, action) in key_guide { ui.label("{keys.pad_end(12)}{action}") }
+      })
+
+      ui.label("▼ less braking with more pedal   ! steep jump   * not as in baseline")
+      if ui.is_pressed(:escape, help: "close") or ui.is_pressed(:char('?')) { app.dialog = none }
+      ui.key_help()
+    })
     :confirm_quit => ui.dialog("quit", "Quit without saving?", gap: 1, () => {
       ui.text("Your changes since the last save will be lost.")
       if is_confirmed(edit app, "quit") { ui.quit() }

@@ -30,12 +30,13 @@ pub fn handle(edit app: App) {
     editing(edit app)
     movement(edit app)
     if ui.is_pressed(:char('n'), help: "next flag") { app.next_flag() }
-    if ui.is_pressed(:char('d'), help: "differences") { app.show_report() }
+    if ui.is_pressed(:char('d')) { app.show_report() }
     if ui.is_pressed(:char('r'), help: "review") { app.toggle_review() }
     if ui.is_pressed(:char('p'), help: "probe") { app.start_probe() }
   }
 
   if ui.is_pressed(:char('s'), help: "save") { app.save_request = :careful }
+  if ui.is_pressed(:char('?'), help: "keys") { app.dialog = :help }
   if ui.is_pressed(:char('q'), help: "quit") {
     if app.has_unsaved_changes() { app.dialog = :confirm_quit } else { ui.quit() }
   }
@@ -44,21 +45,21 @@ pub fn handle(edit app: App) {
 // Enter opens a prompt, and so does the first character of a number.
 fn typing(edit app: App, question: Question, help: Str) {
   if ui.is_pressed(:enter, help: help) { app.ask(question) }
-  for char in "0123456789.#".chars {
+  for char in "0123456789.#+-".chars {
     if ui.is_pressed(:char(char)) { app.ask(question, "{char}") }
   }
 }
 
 fn editing(edit app: App) {
   typing(edit app, :pressure, "set")
-  if ui.is_pressed(:char('+')) or ui.is_pressed(:char('=')) { app.change(:add(1)) }
-  if ui.is_pressed(:char('-')) { app.change(:add(-1)) }
-  if ui.is_pressed(:char('*'), help: "scale") { app.ask(:factor) }
-  if ui.is_pressed(:char('m'), help: "smooth") { app.change(:smooth(:pedal)) }
+  if ui.is_pressed(:char('>')) { app.change(:add(1)) }
+  if ui.is_pressed(:char('<')) { app.change(:add(-1)) }
+  if ui.is_pressed(:char('*')) { app.ask(:factor) }
+  if ui.is_pressed(:char('m')) { app.change(:smooth(:pedal)) }
   if ui.is_pressed(:char('M')) { app.change(:smooth(:speed)) }
-  if ui.is_pressed(:char('i'), help: "insert") { app.ask(:pedal_point) }
+  if ui.is_pressed(:char('i')) { app.ask(:pedal_point) }
   if ui.is_pressed(:char('I')) { app.ask(:speed_point) }
-  if ui.is_pressed(:char('u'), help: "undo") { app.undo() }
+  if ui.is_pressed(:char('u')) { app.undo() }
   if ui.is_pressed(:char('U')) { app.redo() }
 }
 

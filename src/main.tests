@@ -81,7 +81,7 @@ test "s saves the table and the report, and the next run carries on" with scenar
 
     again = start_editor()
     expect screen(again).contains("REVIEWED") and screen(again).contains("0.10    2*")
-    again.type_text("+sq")
+    again.type_text(">sq")
     expect again.wait_for_exit(5s) == 0 and first_cell("work/table.json") == 3
   })
 }
@@ -89,8 +89,8 @@ test "s saves the table and the report, and the next run carries on" with scenar
 test "q asks before it loses changes" with scenarios {
   with_example(() => {
     editor = start_editor()
-    press(editor, "+q", "Quit without saving?")
-    press(editor, "+n+", "(#2)")
+    press(editor, ">q", "Quit without saving?")
+    press(editor, ">n>", "(#2)")
     editor.type_text("qy")
     expect editor.wait_for_exit(5s) == 0
     expect first_cell("work/table.json") is none and first_cell("work/unsaved-1.json") is none
@@ -101,7 +101,7 @@ test "a save that fails says so, and can be tried again" with scenarios {
   with_example(() => {
     editor = start_editor()
     scenarios.set_disk_fault(:full)
-    press(editor, "+s", "Not saved: ")
+    press(editor, ">s", "Not saved: ")
     expect screen(editor).contains("unsaved")
     scenarios.set_disk_fault(:ok)
     press(editor, "s", "Saved table.json")
@@ -112,8 +112,8 @@ test "a save that fails says so, and can be tried again" with scenarios {
 test "a second editor asks before it replaces the first one's table" with scenarios {
   with_example(() => {
     (first, second) = (start_editor(), start_editor())
-    press(first, "+s", "Saved table.json")
-    press(second, "++s", "Replace table.json?")
+    press(first, ">s", "Saved table.json")
+    press(second, ">>s", "Replace table.json?")
     expect first_cell("work/table.json") == 1
     press(second, "y", "Saved table.json")
     expect first_cell("work/table.json") == 2
@@ -123,11 +123,11 @@ test "a second editor asks before it replaces the first one's table" with scenar
 test "Ctrl-C and signals keep unsaved changes, each in a new file" with scenarios {
   with_example(() => {
     first = start_editor()
-    first.type_text("+\x03")
+    first.type_text(">\x03")
     expect first.wait_for_exit(5s) == 130
 
     second = start_editor()
-    press(second, "++", "(#2)")
+    press(second, ">>", "(#2)")
     second.signal(each(:term, :hup))
     expect second.wait_for_exit(10s) is not none
     expect first_cell("work/unsaved-1.json") == 1 and first_cell("work/unsaved-2.json") == 2
@@ -145,7 +145,7 @@ test "a table whose report is missing opens with a warning" with scenarios {
 test "undoing past a save is an unsaved change too" with scenarios {
   with_example(() => {
     editor = start_editor()
-    editor.type_text("+su\x03")
+    editor.type_text(">su\x03")
     expect editor.wait_for_exit(5s) == 130
     expect first_cell("work/table.json") == 1 and first_cell("work/unsaved-1.json") == 0
   })
@@ -155,7 +155,7 @@ test "changes that can't be kept are printed" with scenarios {
   with_example(() => {
     editor = start_editor()
     scenarios.set_disk_fault(:full)
-    editor.type_text("+\x03")
+    editor.type_text(">\x03")
     expect editor.wait_for_exit(5s) == 130 and editor.terminal_output().contains("[   1,    0,")
   })
 }

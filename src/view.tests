@@ -131,7 +131,7 @@ test "a typed pressure is rounded, and the notice says what was stored" {
 }
 
 test "the keys nudge, scale and smooth the selection" {
-  expect screen_after("{down}++-").contains("10.05 bar (#201)")
+  expect screen_after("{down}>><").contains("10.05 bar (#201)")
   expect screen_after("a*1.1\r").contains("77.00 1540")
   expect screen_after("{down}m").contains("11.25 bar (#225)")
   expect screen_after("{page_down}{right}M").contains("64.15 bar (#1283)")
@@ -141,15 +141,15 @@ test "an edit that's refused changes nothing, and keeps the review" {
   var bench = Bench.new()
   _ = bench.press("r")
   before = bench.app.map
-  expect bench.press(each("204.8\r", "\r-1\r", "#4096\r", "-", "a*3\r", "*x\r", "\r\r"))
+  expect bench.press(each("204.8\r", "\r-1\r", "#4096\r", "<", "a*3\r", "*x\r", "\r\r"))
     .contains("Refused: ")
   expect bench.app.map == before
 }
 
 test "an edit takes the review mark off, and undoing it puts it back" {
-  edited = screen_after("r{down}+")
+  edited = screen_after("r{down}>")
   expect edited.contains("not reviewed") and edited.contains("It needs a new review.")
-  expect screen_after("r{down}+u").contains("REVIEWED")
+  expect screen_after("r{down}>u").contains("REVIEWED")
   expect screen_after("r{down}*1\r").contains("REVIEWED")
 }
 
@@ -159,9 +159,9 @@ test "a fall that rounds away isn't a reversal" {
 }
 
 test "undo returns to the edit, and a new edit ends the redo" {
-  expect screen_after("{down}++{right}u").contains("10.0 mm, 0.0 km/h: 10.05 bar (#201)")
-  expect screen_after("{down}++uuU").contains("10.05 bar (#201)")
-  expect screen_after("{down}+u-U").contains("nothing to redo")
+  expect screen_after("{down}>>{right}u").contains("10.0 mm, 0.0 km/h: 10.05 bar (#201)")
+  expect screen_after("{down}>>uuU").contains("10.05 bar (#201)")
+  expect screen_after("{down}>u<U").contains("nothing to redo")
   expect screen_after("u").contains("nothing to undo")
 }
 
@@ -177,19 +177,71 @@ test "a point that rounds onto another, or out of range, is refused" {
 }
 
 test "a cell that differs from the baseline is marked, and says what it was" {
-  screen = screen_after("{down}+")
+  screen = screen_after("{down}>")
   expect screen.contains("10.05  201*") and screen.contains("(#201), baseline 10.00 bar (#200)")
-  expect not screen_after("{down}+-").contains("200*")
+  expect not screen_after("{down}><").contains("200*")
   expect screen_after("i5\r").contains("(#100), not in the baseline")
 }
 
 test "d shows the report, which scrolls, and no key edits the table behind it" {
-  expect screen_after("{down}+d").contains("Cells that differ: 1")
-  expect screen_after("a+d{end}").contains("40.0  150.0  70.00  70.05")
-  expect screen_after("d+{down}{escape}").contains("0.0 mm, 0.0 km/h: 0.00 bar (#0)")
+  expect screen_after("{down}>d").contains("Cells that differ: 1")
+  expect screen_after("a>d{end}").contains("40.0  150.0  70.00  70.05")
+  expect screen_after("d>{down}{escape}").contains("0.0 mm, 0.0 km/h: 0.00 bar (#0)")
 }
 
 test "the chart follows the cursor's speed, or the probe's" {
   expect screen_after(right).contains("Response at 50.0 km/h")
   expect screen_after("p5 75\r").contains("Response at 75.0 km/h")
+}
+
+test "a minus sign starts a number, and isn't lost" {
+  expect screen_after("{down}-5\r")
+    .contains("Refused: at 10.0 mm, 0.0 km/h, stored value -100 is outside 0 to 4095")
+}
+
+test "? lists the keys and the marks" {
+  expect screen_after("?").contains("insert a pedal point")
+  expect screen_after("?").contains("* not as in baseline")
+  expect not screen_after("?{escape}").contains("insert a pedal point")
+}
+
+// Pieces of input that reach every mode, and that often combine into numbers.
+const moves: List<Text> = [up, down, down, left, right, end, page_down, shift_down, " ", "a", "\t"]
+
+const numbers: List<Text> = [
+  "0", "7", "35.55\r", "-1\r", "#4095\r", "#4096\r", "12 60\r", "\r", "\r",
+]
+
+const changes: List<Text> = [">", "<", "*1.5\r", "*0\r", "m", "M", "u", "u", "U", "r", "r"]
+const insertions: List<Text> = ["i", "I", "i15\r", "i100\r", "I255.5\r"]
+const modes: List<Text> = ["p", "n", "d", "?", "q", escape, escape]
+const gestures: List<Text> = moves + numbers + changes + insertions + modes
+
+type Gestures = List<u8> where it.size <= 60
+
+fn has_reversal(map: Calibration) -> Bool {
+  for column in 0..map.speed.size() {
+    if not map.cells.map(row => row[column]).is_sorted() { return true }
+  }
+
+  false
+}
+
+test "the rules hold whatever is typed, on a screen of any size" (
+  choices: Gestures,
+  columns: u8,
+  rows: u8,
+) {
+  var bench = Bench.new(size: (columns % 100, rows % 40))
+  for choice in choices {
+    before = bench.app.map
+    _ = bench.press(gestures[choice % gestures.size])
+    (app, map) = (bench.app, bench.app.map)
+    expect app.selection().bottom < map.pedal.size() and app.selection().right < map.speed.size()
+    expect not (map.is_reviewed and has_reversal(map))
+    if app.notice is some(:refused(_)) { expect map == before }
+  }
+
+  while not bench.app.past.is_empty() { bench.app.undo() }
+  expect bench.app.map.value == samples.small()
 }
