@@ -14,3 +14,18 @@
 5. Every place where more pedal gives less braking is flagged, and such a table is never marked as reviewed.
 6. The report shows every difference from the baseline, and never describes another table than the one saved beside it.
 7. Saving never damages the baseline, or the table that I saved before.
+
+## Other rules
+- An amount is rounded before its range is checked, and a tie goes up. One with more than ten places is refused.
+- Equal pressure at two pedal points isn't a reversal. Pressure may fall as speed rises.
+- An edit that changes a stored integer or adds a point takes the review mark off, and undo puts it back. The mark isn't a signature: it survives an edit of the file by hand, unless that breaks a rule.
+- A file that breaks a rule isn't opened, and nor is one with an unknown field. That includes a review mark on a table with a reversal.
+- Smoothing moves each cell halfway to the straight line between its two neighbors, as they were before. It reads neighbors outside the block, and never moves the first or last cell along that axis.
+- A new point's cells are interpolated. Beyond the end of an axis, they repeat the nearest cells. Points can't be moved or removed, except by undo.
+- An axis has at least two points. The probe refuses a position beyond them.
+- A table with flags can be saved, and its report lists them.
+- The table and the baseline must have the same units, steps and ranges, and the baseline must be outside the folder.
+- A save that fails partway can leave the folder without a report. The editor says so when it next opens, and `s` writes it again.
+- If table.json has changed since this editor read it, saving asks before replacing it.
+- `q` asks before it loses changes. After Ctrl-C, a signal or a lost terminal, they go to a new `unsaved-N.json` in the folder, or are printed if that fails. To carry on from that file, rename it to table.json.
+- The exit code is 0 after `q`, 130 after Ctrl-C, 1 if the files or the terminal can't be used, and 2 for wrong arguments.
