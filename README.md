@@ -46,4 +46,4 @@ For your own controller, copy [examples/baseline.json](examples/baseline.json) a
 - The file's format and the report's text, including its list of axis changes.
 - Saving, with simulated crashes, power cuts, failing disks and a second editor.
 
-At run time, the program can only read the baseline, and only write inside the folder.
+The runtime lets the program read only the baseline and the folder, and write only inside the folder.

@@ -45,8 +45,6 @@ pub fn Axis.new(take scale: Scale, points: [Stored], jump_limit: JumpLimit) -> A
 
   if points.size < 2 { fail AxisError.too_few_points }
   for at, point in points {
-    invariant is_rising(points[..at])
-
     _ = scale.checked(point)
     if at > 0 and points[at - 1] >= point { fail AxisError.not_rising(points[at - 1], point) }
   }

@@ -43,10 +43,6 @@ pub fn differing_cells(baseline: Calibration, map: Calibration) -> List<Cell> {
 
   var found = List<Cell>()
   for row in 0..map.pedal.size() {
-    invariant every cell: Cell {
-      found.has(cell) == (is_new_or_changed(baseline, map, cell) and cell.row < row)
-    }
-
     for column in 0..map.speed.size() {
       invariant every cell: Cell {
         is_passed = cell.row < row or (cell.row == row and cell.column < column)

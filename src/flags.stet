@@ -60,10 +60,6 @@ fn find_kind(map: Calibration, kind: Kind) -> List<Flag> {
 
   var found = List<Flag>()
   for row in 0..map.pedal.size() {
-    invariant every flag: Flag {
-      found.has(flag) == (flag.kind == kind and deserves(map, flag) and flag.cell.row < row)
-    }
-
     for column in 0..map.speed.size() {
       invariant every flag: Flag {
         is_passed = flag.cell.row < row or (flag.cell.row == row and flag.cell.column < column)

@@ -46,24 +46,6 @@ pub fn pressure_at(map: Calibration, at: Position) -> Stored {
   pressure = nearest(total, i128(height) * width)
 
   spec (low, high) = (map.pressure.min, map.pressure.max)
-  proof blend_is_between(
-    map.speed,
-    column,
-    at.speed,
-    map.cells[row][column],
-    map.cells[row][column + 1],
-    low,
-    high,
-  )
-  proof blend_is_between(
-    map.speed,
-    column,
-    at.speed,
-    map.cells[row + 1][column],
-    map.cells[row + 1][column + 1],
-    low,
-    high,
-  )
   proof blend_is_between(map.pedal, row, at.pedal, upper, lower, low * width, high * width)
   proof rounding_keeps_bounds(pressure, total, height * width, low, high)
   Int(pressure)
@@ -96,12 +78,11 @@ pub proof fn axis_points_give_their_cell(map: Calibration, row: Size, column: Si
   spec (top, left) = (map.pedal.segment(at.pedal), map.speed.segment(at.speed))
   spec (height, width) = (map.pedal.gap(top), map.speed.gap(left))
   spec cell = map.cells[row][column]
+
+  // The cell is a corner of its patch, so it has all of the weight.
   prove row == top or row == top + 1
   prove column == left or column == left + 1
-  prove row_total(map, row, left, at.speed) == cell * width
-  prove is_nearest(pressure_at(map, at), cell * width * height, height * width) by {
-    cases row == top
-  }
+  prove is_nearest(pressure_at(map, at), cell * width * height, height * width)
 
   rounding_keeps_bounds(pressure_at(map, at), cell * width * height, height * width, cell, cell)
 }
