@@ -41,7 +41,9 @@ pub fn Axis.new(take scale: Scale, points: [Stored], jump_limit: JumpLimit) -> A
     == (points.size >= 2
       and is_rising(points)
       and every point in points { scale.min <= point <= scale.max })
-  claim if succeeds { result.points == points and result.scale == scale }
+  claim if succeeds {
+    result.points == points and result.scale == scale and result.jump_limit == jump_limit
+  }
 
   if points.size < 2 { fail AxisError.too_few_points }
   for at, point in points {
@@ -80,6 +82,8 @@ pub fn Axis.with_point(self, point: Stored) -> Axis {
   claim if succeeds {
     result.points == @points[..@place_for(point)] + [point] + @points[@place_for(point)..]
   }
+
+  claim if succeeds { result.scale == @scale and result.jump_limit == @jump_limit }
 
   if @index_of(point) is some(index) { fail AxisError.duplicate(@label(index)) }
   var points = @points

@@ -79,13 +79,18 @@ pub fn Calibration.place(self, cell: Cell) -> Text {
   "{@pedal.label(cell.row)}, {@speed.label(cell.column)}"
 }
 
+// Says that two tables differ in their review marks at most.
+pub spec fn Calibration.has_same_values(self, other: Calibration) -> Bool {
+  @pedal == other.pedal
+    and @speed == other.speed
+    and @pressure == other.pressure
+    and @cells == other.cells
+}
+
 pub fn Calibration.mark_reviewed(edit self) {
   claim succeeds == never_falls(@cells, @speed.points.size)
   claim if succeeds { @is_reviewed } else { self == old self }
-  claim @pedal == old @pedal
-    and @speed == old @speed
-    and @pressure == old @pressure
-    and @cells == old @cells
+  claim @has_same_values(old self)
 
   for row in 1..@pedal.size() {
     for column in 0..@speed.size() {
@@ -98,4 +103,8 @@ pub fn Calibration.mark_reviewed(edit self) {
   @is_reviewed = true
 }
 
-pub fn Calibration.clear_review(edit self) { @is_reviewed = false }
+pub fn Calibration.clear_review(edit self) {
+  claim not @is_reviewed and @has_same_values(old self)
+
+  @is_reviewed = false
+}

@@ -8,10 +8,11 @@ pub fn add_pedal_point(map: Calibration, point: Stored) -> Calibration {
   claim succeeds == map.pedal.has_room_for(point)
   claim if succeeds {
     at = map.pedal.place_for(point)
-    result.pedal.points == map.pedal.points[..at] + [point] + map.pedal.points[at..]
+    result.pedal == map.pedal.with_point(point)
       and result.cells[..at] == map.cells[..at]
       and result.cells[at + 1..] == map.cells[at..]
       and result.speed == map.speed
+      and result.pressure == map.pressure
       and not result.is_reviewed
   }
 
@@ -32,8 +33,9 @@ pub fn add_speed_point(map: Calibration, point: Stored) -> Calibration {
   claim succeeds == map.speed.has_room_for(point)
   claim if succeeds {
     at = map.speed.place_for(point)
-    result.speed.points == map.speed.points[..at] + [point] + map.speed.points[at..]
+    result.speed == map.speed.with_point(point)
       and result.pedal == map.pedal
+      and result.pressure == map.pressure
       and not result.is_reviewed
       and every row in 0..map.cells.size {
         result.cells[row][..at] == map.cells[row][..at]
