@@ -79,6 +79,8 @@ pub fn Calibration.place(self, cell: Cell) -> Text {
   "{@pedal.label(cell.row)}, {@speed.label(cell.column)}"
 }
 
+pub spec fn Calibration.has_no_reversal(self) -> Bool { never_falls(@cells, @speed.points.size) }
+
 // Says that two tables differ in their review marks at most.
 pub spec fn Calibration.has_same_values(self, other: Calibration) -> Bool {
   @pedal == other.pedal
@@ -88,7 +90,7 @@ pub spec fn Calibration.has_same_values(self, other: Calibration) -> Bool {
 }
 
 pub fn Calibration.mark_reviewed(edit self) {
-  claim succeeds == never_falls(@cells, @speed.points.size)
+  claim succeeds == @has_no_reversal()
   claim if succeeds { @is_reviewed } else { self == old self }
   claim @has_same_values(old self)
 

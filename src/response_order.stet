@@ -4,9 +4,10 @@ part of response
 pub proof fn more_pedal_never_brakes_less(map: Calibration, light: Position, heavy: Position) {
   require is_inside(map, light), is_inside(map, heavy)
   require light.speed == heavy.speed, light.pedal <= heavy.pedal
+  claim if map.has_no_reversal() { pressure_at(map, light) <= pressure_at(map, heavy) }
   claim if map.is_reviewed { pressure_at(map, light) <= pressure_at(map, heavy) }
 
-  if map.is_reviewed {
+  if map.has_no_reversal() {
     spec (speed, column) = (light.speed, map.speed.segment(light.speed))
     spec (first, last) = (map.pedal.segment(light.pedal), map.pedal.segment(heavy.pedal))
     spec (less, more) = (pressure_at(map, light), pressure_at(map, heavy))
@@ -43,7 +44,7 @@ spec fn is_on_ramp(line: Ramp, pedal: Int, pressure: Int, width: Int) -> Bool {
 }
 
 proof fn row_totals_rise(map: Calibration, upper: Int, lower: Int, column: Size, speed: Int) {
-  require map.is_reviewed, 0 <= upper <= lower < map.pedal.points.size
+  require map.has_no_reversal(), 0 <= upper <= lower < map.pedal.points.size
   require column + 1 < map.speed.points.size
 
   spec (from, to) = (map.speed.points[column], map.speed.points[column + 1])
