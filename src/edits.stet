@@ -1,4 +1,6 @@
 // Changes to a block of cells. Each makes a new table, so one that's refused can't be half done.
+part edits_smoothing
+
 import ./axis { Axis }
 import ./block { Block, Cell }
 import ./calibration { Calibration, Direction }
@@ -44,7 +46,30 @@ fn proposed(map: Calibration, change: Change, row: Size, column: Size) -> i128 {
     :set(wanted) => result == wanted
     :add(steps) => result == was + steps
     :multiply(factor) => is_nearest(result, was * factor.units, 10_000_000_000)
-    :smooth(_) => true
+    :smooth(:pedal) => if row == 0 or row == map.pedal.points.size - 1 {
+      result == was
+    } else {
+      is_smoothed(
+        result,
+        map.pedal,
+        row,
+        map.cells[row - 1][column],
+        was,
+        map.cells[row + 1][column],
+      )
+    }
+    :smooth(:speed) => if column == 0 or column == map.speed.points.size - 1 {
+      result == was
+    } else {
+      is_smoothed(
+        result,
+        map.speed,
+        column,
+        map.cells[row][column - 1],
+        was,
+        map.cells[row][column + 1],
+      )
+    }
   }
 
   (cells, value) = (map.cells, map.cells[row][column])
