@@ -40,6 +40,7 @@ pub fn differs(baseline: Calibration, map: Calibration, cell: Cell) -> Bool {
 
 pub fn differing_cells(baseline: Calibration, map: Calibration) -> List<Cell> {
   claim every cell: Cell { result.has(cell) == is_new_or_changed(baseline, map, cell) }
+  claim result.all_distinct(cell => cell)
 
   var found = List<Cell>()
   for row in 0..map.pedal.size() {
@@ -48,6 +49,8 @@ pub fn differing_cells(baseline: Calibration, map: Calibration) -> List<Cell> {
         is_passed = cell.row < row or (cell.row == row and cell.column < column)
         found.has(cell) == (is_new_or_changed(baseline, map, cell) and is_passed)
       }
+
+      invariant found.all_distinct(cell => cell)
 
       if differs(baseline, map, Cell { row, column }) { found.push(Cell { row, column }) }
     }

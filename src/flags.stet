@@ -49,6 +49,10 @@ pub fn Flag.is_raised(self, map: Calibration) -> Bool {
 // Reversals come first.
 pub fn find(map: Calibration) -> List<Flag> {
   claim every flag: Flag { result.has(flag) == deserves(map, flag) }
+  claim result.all_distinct(flag => flag)
+  claim every at in 1..result.size {
+    if result[at].kind is :reversal { result[at - 1].kind is :reversal }
+  }
 
   find_kind(map, :reversal) + find_kind(map, :pedal_jump) + find_kind(map, :speed_jump)
 }
@@ -58,6 +62,8 @@ fn find_kind(map: Calibration, kind: Kind) -> List<Flag> {
     result.has(flag) == (flag.kind == kind and deserves(map, flag))
   }
 
+  claim result.all_distinct(flag => flag)
+
   var found = List<Flag>()
   for row in 0..map.pedal.size() {
     for column in 0..map.speed.size() {
@@ -66,12 +72,26 @@ fn find_kind(map: Calibration, kind: Kind) -> List<Flag> {
         found.has(flag) == (flag.kind == kind and deserves(map, flag) and is_passed)
       }
 
+      invariant found.all_distinct(flag => flag)
+
       here = Flag { kind, cell: Cell { row, column } }
       if here.is_raised(map) { found.push(here) }
     }
   }
 
   found
+}
+
+// The count on the screen never disagrees with `r`.
+pub proof fn no_reversal_is_counted_just_when_it_can_be_reviewed(map: Calibration) {
+  claim (find(map).count(flag => flag.kind is :reversal) == 0) == map.has_no_reversal()
+
+  prove every row in 1..map.pedal.points.size {
+    every column in 0..map.speed.points.size {
+      find(map).has(Flag { kind: :reversal, cell: Cell { row, column } })
+        == (map.cells[row][column] < map.cells[row - 1][column])
+    }
+  }
 }
 
 // As in "Reversal at 0.0 km/h: 1.50 to 1.00 bar from 5.0 to 10.0 mm".
@@ -89,6 +109,13 @@ pub fn Flag.describe(self, map: Calibration) -> Text {
 
 // As in "1 reversal, 2 steep jumps".
 pub fn summary(flags: [Flag]) -> Text {
+  spec falls = flags.count(flag => flag.kind is :reversal)
+  spec steep = flags.count(flag => flag.kind is :pedal_jump | :speed_jump)
+  claim result
+    == falls.with_noun("reversal", "reversals")
+      + ", "
+      + steep.with_noun("steep jump", "steep jumps")
+
   reversals = flags.count(flag => flag.kind is :reversal)
   jumps = flags.size - reversals
   "{reversals.with_noun("reversal", "reversals")}, {jumps.with_noun("steep jump", "steep jumps")}"
