@@ -28,28 +28,49 @@ BadInput is Shown {
 // A table to go back to, with a selection that fits it.
 pub data Snapshot { map: Frozen<Calibration>, cursor: Cell, anchor: Cell? }
 
-pub data App {
+pub type App {
   // Every key copies the App, so tables are shared.
-  baseline: Frozen<Baseline>,
-  map: Frozen<Calibration>,
+  pub readonly baseline: Frozen<Baseline>,
+  pub readonly map: Frozen<Calibration>,
   // The table that needs no saving, or none if the files can't be relied on.
-  saved: Frozen<Calibration>?,
-  cursor: Cell = Cell { row: 0, column: 0 },
+  pub saved: Frozen<Calibration>?,
+  pub readonly cursor: Cell = Cell { row: 0, column: 0 },
   // The corner of the selected block that's opposite the cursor.
-  anchor: Cell? = none,
+  pub readonly anchor: Cell? = none,
   // The position in the list of flags of the one that was visited last.
   visited_flag: Size? = none,
   // While the probe is out, the arrows move it and not the cursor.
-  probe: Position? = none,
-  prompt: Prompt? = none,
-  dialog: Dialog? = none,
+  pub probe: Position? = none,
+  pub prompt: Prompt? = none,
+  pub dialog: Dialog? = none,
   // main carries this out, before the next key is read.
-  save_request: SaveRequest? = none,
+  pub save_request: SaveRequest? = none,
   // The lines of the report, while it's on the screen.
-  shown_report: Frozen<List<Text>>? = none,
-  notice: Notice? = none,
-  past: List<Snapshot> = [],
-  future: List<Snapshot> = [],
+  pub shown_report: Frozen<List<Text>>? = none,
+  pub readonly notice: Notice? = none,
+  pub readonly past: List<Snapshot> = [],
+  pub readonly future: List<Snapshot> = [],
+}
+  // A refusal leaves the table exactly as it was, and all that undo and redo would bring back.
+  claim every pub method {
+    if @notice is some(:refused(_)) and @notice != old @notice {
+      (@map, @past, @future) == (old @map, old @past, old @future)
+    }
+  }
+  // Nothing else puts the review mark on, or keeps it on a table that has changed.
+  claim every pub method except [toggle_review, undo, redo] {
+    if @map.is_reviewed { @map == old @map }
+  }
+  // Every change can be undone.
+  claim every pub method except [undo, redo] {
+    (@map, @past, @future) == (old @map, old @past, old @future)
+      or (@future.is_empty()
+        and @past
+          == old @past + [Snapshot { map: old @map, cursor: old @cursor, anchor: old @anchor }])
+  }
+
+spec fn App.has_tables_of(self, other: App) -> Bool {
+  @map == other.map and @past == other.past and @future == other.future
 }
 
 pub fn App.new(take baseline: Baseline, take map: Calibration) -> App {
@@ -73,6 +94,8 @@ pub fn App.move_by(edit self, rows: Int, columns: Int) {
 pub fn App.toggle_block(edit self) {
   @anchor = if @anchor is none { @cursor } else { none }
 }
+
+pub fn App.drop_block(edit self) { @anchor = none }
 
 pub fn App.select_all(edit self) {
   @anchor = Cell { row: 0, column: 0 }
@@ -99,6 +122,10 @@ pub fn App.flag_at_cursor(self, found: [flags.Flag]) -> Size? {
 
 // Steep jumps don't prevent a review, so the notice points them out.
 pub fn App.toggle_review(edit self) {
+  claim @map.has_same_values(old @map)
+  claim @map.is_reviewed == (not (old @map).is_reviewed and @map.has_no_reversal())
+  claim (@notice is some(:refused(_))) == not @map.has_no_reversal()
+
   var map = @map.value
   if map.is_reviewed {
     map.clear_review()
@@ -153,16 +180,30 @@ fn App.restore(edit self, take snapshot: Snapshot) {
 }
 
 pub fn App.undo(edit self) {
+  claim if (old @past).is_empty() {
+    @has_tables_of(old self)
+  } else {
+    @past + [@snapshot()] == old @past and @future == old @future + [(old self).snapshot()]
+  }
+
   earlier = @past.pop() else return @refuse("there's nothing to undo")
   @future.push(@snapshot())
   @restore(earlier)
 }
 
 pub fn App.redo(edit self) {
+  claim if (old @future).is_empty() {
+    @has_tables_of(old self)
+  } else {
+    @future + [@snapshot()] == old @future and @past == old @past + [(old self).snapshot()]
+  }
+
   later = @future.pop() else return @refuse("there's nothing to redo")
   @past.push(@snapshot())
   @restore(later)
 }
+
+pub fn App.set_notice(edit self, take notice: Notice?) { @notice = notice }
 
 fn App.refuse(edit self, take reason: Text) { @notice = :refused(reason) }
 

@@ -13,7 +13,7 @@ const arrows: List<(tui.Key, Int, Int)> = [
 pub fn handle(edit app: App) {
   // A notice lasts until the next key.
   ui.intercept_keys(_ => {
-    app.notice = none
+    app.set_notice(none)
     false
   })
 
@@ -88,5 +88,5 @@ fn movement(edit app: App) {
 
   if ui.is_pressed(:char(' '), help: "block") { app.toggle_block() }
   if ui.is_pressed(:char('a')) { app.select_all() }
-  if ui.is_pressed(:escape) { app.anchor = none }
+  if ui.is_pressed(:escape) { app.drop_block() }
 }

@@ -28,7 +28,7 @@ fn State.new(take opened: Opened) -> State {
   var app = App.new(opened.baseline, opened.map)
   if opened.is_report_stale {
     app.saved = none
-    app.notice = :warning("report.txt is missing or out of date. Press s to write it.")
+    app.set_notice(:warning("report.txt is missing or out of date. Press s to write it."))
   }
 
   State { app, workspace: opened.workspace }
@@ -42,14 +42,14 @@ fn State.save_if_requested(edit self) {
   @workspace.save(@app.baseline, @app.map, overwrites: request is :overwriting) catch e {
     match e {
       ChangedElsewhere(_) => @app.dialog = :confirm_overwrite
-      io.Error(reason) => @app.notice = :warning("Not saved: {reason}")
+      io.Error(reason) => @app.set_notice(:warning("Not saved: {reason}"))
     }
 
     return
   }
 
   @app.saved = @app.map
-  @app.notice = :done("Saved table.json and report.txt.")
+  @app.set_notice(:done("Saved table.json and report.txt."))
 }
 
 // Takes over the terminal, runs the view until it ends, and then puts the terminal back.

@@ -71,6 +71,14 @@ pub fn Scale.steps_in(self, amount: Amount) -> i128 {
 
 // Reads an amount in this scale's unit, such as 12.5, or a stored integer, such as #250.
 pub fn Scale.read(self, text: Str) -> i128? {
+  claim if text.strip_prefix("#") is some(digits) {
+    if digits.to_int() is some(stored) { result == i128(stored) } else { result is none }
+  } else if Amount.read(text) is some(amount) {
+    result is some(steps) and is_nearest(steps, amount.units, @step.units)
+  } else {
+    result is none
+  }
+
   if text.strip_prefix("#") is some(digits) { return i128(try digits.to_int()) }
   @steps_in(try Amount.read(text))
 }
