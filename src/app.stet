@@ -1,4 +1,6 @@
 // The state of the editor, and what the user can do to it. There are no ports here.
+part app_outcomes
+
 import ./axis { Axis }
 import ./block { Block, Cell }
 import ./calibration { Calibration }
@@ -69,10 +71,6 @@ pub type App {
           == old @past + [Snapshot { map: old @map, cursor: old @cursor, anchor: old @anchor }])
   }
 
-spec fn App.has_tables_of(self, other: App) -> Bool {
-  @map == other.map and @past == other.past and @future == other.future
-}
-
 pub fn App.new(take baseline: Baseline, take map: Calibration) -> App {
   opened = Frozen.of(map)
   App { baseline: Frozen.of(baseline), map: opened, saved: opened }
@@ -139,10 +137,20 @@ pub fn App.toggle_review(edit self) {
 }
 
 pub fn App.change(edit self, change: Change) {
+  claim @has_outcome(old self, after_change(old @map, (old self).selection(), change))
+
   @try_change(change) catch e { @refuse("{e}") }
 }
 
 fn App.try_change(edit self, change: Change) {
+  claim if after_change(old @map, (old self).selection(), change) is some(wanted) {
+    succeeds and @has_accepted(old self, wanted)
+  } else {
+    fails and self == old self
+  }
+
+  claim @has_tables_of(old self) or (@is_one_step_after(old self) and not @map.is_reviewed)
+
   changed = edits.apply(@map, @selection(), change)
 
   // This keeps the review mark, and leaves nothing to undo.
@@ -163,6 +171,8 @@ fn App.try_change(edit self, change: Change) {
 }
 
 fn App.commit_edit(edit self, take map: Calibration, what: Str) {
+  claim @map.value == old map and @notice is some(:done(_)) and @is_one_step_after(old self)
+
   @notice = :done(if @map.is_reviewed { "{what}. It needs a new review." } else { "{what}." })
   @commit(map)
 }
@@ -242,12 +252,30 @@ pub fn App.ask(edit self, question: Question, text: Str = "") {
 
 // If the answer is refused, the prompt stays open so that it can be corrected.
 pub fn App.submit(edit self) {
+  claim if old @prompt is some(asked) {
+    outcome = after_answer(old @map, (old self).selection(), asked.question, asked.text.trim())
+    @has_outcome(old self, outcome) and (@prompt is none) == (outcome is not none)
+  }
+
+  claim if old @prompt is some(asked) and asked.question is :probe_position and @prompt is none {
+    @probe == position_typed(old @map, asked.text.trim())
+  }
+
   prompt = (copy @prompt) else return
   @answer(prompt.question, prompt.text.trim()) catch e { return @refuse("{e}") }
   @prompt = none
 }
 
 fn App.answer(edit self, question: Question, text: Str) {
+  claim if after_answer(old @map, (old self).selection(), question, text) is some(wanted) {
+    succeeds and @has_accepted(old self, wanted)
+  } else {
+    fails and self == old self
+  }
+
+  claim @has_tables_of(old self) or (@is_one_step_after(old self) and not @map.is_reviewed)
+  claim if succeeds and question is :probe_position { @probe == position_typed(old @map, text) }
+
   match question {
     :pressure => @try_change(:set(steps_typed(@map.pressure, text)))
     :factor => {
@@ -290,7 +318,11 @@ fn steps_typed(scale: Scale, text: Str) -> i128 {
   }
 }
 
-fn stored_typed(scale: Scale, text: Str) -> Stored { scale.checked(steps_typed(scale, text)) }
+fn stored_typed(scale: Scale, text: Str) -> Stored {
+  claim if value_typed(scale, text) is some(value) { succeeds and result == value } else { fails }
+
+  scale.checked(steps_typed(scale, text))
+}
 
 fn position_on(axis: Axis, text: Str) -> Stored {
   position = steps_typed(axis.scale, text)

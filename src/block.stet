@@ -7,6 +7,11 @@ pub data Block { top: Size, left: Size, bottom: Size, right: Size }
   where top <= bottom and left <= right
 
 pub fn Block.between(corner: Cell, opposite: Cell) -> Block {
+  // It's the smallest block that has both.
+  claim result.has(corner.row, corner.column) and result.has(opposite.row, opposite.column)
+  claim result.bottom - result.top == (corner.row - opposite.row).abs()
+  claim result.right - result.left == (corner.column - opposite.column).abs()
+
   Block {
     top: min(corner.row, opposite.row),
     left: min(corner.column, opposite.column),
