@@ -11,6 +11,19 @@ const arrows: List<(tui.Key, Int, Int)> = [
 ]
 
 pub fn handle(edit app: App) {
+  // These three can put the review mark on, so each has a key of its own.
+  claim before App.toggle_review(_) {
+    last ui.is_pressed(key, _, _) returned true and key == :char('r')
+  }
+
+  claim before App.undo(_) {
+    last ui.is_pressed(key, _, _) returned true and key == :char('u')
+  }
+
+  claim before App.redo(_) {
+    last ui.is_pressed(key, _, _) returned true and key == :char('U')
+  }
+
   // A notice lasts until the next key.
   ui.intercept_keys(_ => {
     app.set_notice(none)

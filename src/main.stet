@@ -9,6 +9,7 @@ import system
 import terminal
 import extra/term_ui as ui
 import ./app { App }
+import ./keys
 import ./table_file
 import ./view
 import ./workspace { ChangedElsewhere, Opened, Workspace }
@@ -18,6 +19,12 @@ import ./workspace { ChangedElsewhere, Opened, Workspace }
 data Options { baseline: cli.File, folder: cli.File }
 
 Options is cli.Cli { baseline as "BASELINE", folder as "FOLDER" }
+
+// Only the keys can review a table, or bring back one that was reviewed.
+claim never uses App.toggle_review except [keys.handle]
+claim never uses App.undo except [keys.handle]
+claim never uses App.redo except [keys.handle]
+claim never uses App.new except [State.new]
 
 // How long the program has to finish after a signal such as SIGTERM.
 const time_to_stop = 5s
