@@ -1,8 +1,14 @@
 // How a table differs from its baseline. Cells are matched by their axis points and not by their
 // indexes, so an inserted point doesn't make the cells after it look changed.
+import ./axis { Axis, JumpLimit }
 import ./block { Cell }
 import ./calibration { Calibration }
 import ./scale { Stored }
+
+pub type AxisChange =
+  | inserted(Stored)
+  | removed(Stored)
+  | jump_limit(was: JumpLimit, now: JumpLimit)
 
 // Stored integers can only be compared if they mean the same in both tables.
 pub fn is_comparable(baseline: Calibration, map: Calibration) -> Bool {
@@ -57,4 +63,71 @@ pub fn differing_cells(baseline: Calibration, map: Calibration) -> List<Cell> {
   }
 
   found
+}
+
+// The editor only inserts points, but the table may have been edited by hand, or begun from another
+// baseline.
+pub fn axis_changes(before: Axis, after: Axis) -> List<AxisChange> {
+  claim every change: AxisChange {
+    result.has(change) == match change {
+      :inserted(point) => after.points.has(point) and not before.points.has(point)
+      :removed(point) => before.points.has(point) and not after.points.has(point)
+      :jump_limit(was, now) => was == before.jump_limit and now == after.jump_limit and was != now
+    }
+  }
+
+  claim result.all_distinct(change => change)
+
+  var changes = points_only_in(after, before).map(point => AxisChange.inserted(point))
+    + points_only_in(before, after).map(point => AxisChange.removed(point))
+  if before.jump_limit != after.jump_limit {
+    changes.push(:jump_limit(before.jump_limit, after.jump_limit))
+  }
+
+  changes
+}
+
+fn points_only_in(axis: Axis, other: Axis) -> List<Stored> {
+  claim every point: Stored {
+    result.has(point) == (axis.points.has(point) and not other.points.has(point))
+  }
+
+  claim result.all_distinct(point => point)
+
+  axis.points.filter(point => other.index_of(point) is none)
+}
+
+// No difference of any kind can slip between the two lists.
+pub proof fn nothing_listed_means_nothing_changed(baseline: Calibration, map: Calibration) {
+  require is_comparable(baseline, map), differing_cells(baseline, map).is_empty()
+  require axis_changes(baseline.pedal, map.pedal).is_empty()
+  require axis_changes(baseline.speed, map.speed).is_empty()
+  claim map.has_same_values(baseline)
+
+  unchanged_axes_are_equal(baseline.pedal, map.pedal)
+  unchanged_axes_are_equal(baseline.speed, map.speed)
+  prove every row in 0..map.cells.size { map.cells[row] == baseline.cells[row] } by {
+    prove every column in 0..map.speed.points.size {
+      map.cells[row][column] == baseline.cells[row][column]
+    } by {
+      prove not differing_cells(baseline, map).has(Cell { row, column })
+    }
+  }
+}
+
+proof fn unchanged_axes_are_equal(before: Axis, after: Axis) {
+  require before.scale == after.scale, axis_changes(before, after).is_empty()
+  claim before == after
+
+  spec changes = axis_changes(before, after)
+  prove not changes.has(:jump_limit(before.jump_limit, after.jump_limit))
+  prove every point in after.points { before.points.has(point) } by {
+    prove not changes.has(:inserted(point))
+  }
+
+  prove every point in before.points { after.points.has(point) } by {
+    prove not changes.has(:removed(point))
+  }
+
+  same_members_sorted(before.points, after.points, (a, b) => a < b)
 }

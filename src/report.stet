@@ -2,12 +2,13 @@
 import codec
 import sha256
 import unicode
-import ./axis { Axis }
+import ./axis { Axis, JumpLimit }
 import ./block { Cell }
 import ./calibration { Calibration }
 import ./differences
 import ./flags
 import ./response { Position }
+import ./scale { Scale }
 import ./table_file
 
 // The digest is that of the baseline's file, so that a reader can tell which version was used.
@@ -24,8 +25,8 @@ pub fn text(baseline: Baseline, map: Calibration) -> Text {
 
   found = flags.find(map)
   cells = differences.differing_cells(baseline.map, map)
-  axes = axis_changes("pedal", baseline.map.pedal, map.pedal, map)
-    + axis_changes("speed", baseline.map.speed, map.speed, map)
+  axes = axis_lines("pedal", baseline.map.pedal, map.pedal, map.pressure)
+    + axis_lines("speed", baseline.map.speed, map.speed, map.pressure)
   heading = """
     Brake calibration report
 
@@ -50,33 +51,18 @@ fn section(title: Str, lines: [Text]) -> Text {
   "\n{title}\n" + lines.map(line => "  {line}\n").join("")
 }
 
-// The editor only inserts points, but the table may have been edited by hand, or begun from another
-// baseline.
-fn axis_changes(name: Str, before: Axis, after: Axis, map: Calibration) -> List<Text> {
-  var lines = List<Text>()
-  for point in after.points {
-    if before.index_of(point) is none {
-      lines.push("Inserted the {name} point {after.scale.both(point)}")
-    }
-  }
-
-  for point in before.points {
-    if after.index_of(point) is none {
-      lines.push("Removed the {name} point {before.scale.both(point)}")
-    }
-  }
-
-  if before.jump_limit != after.jump_limit {
-    lines.push(
-      "Changed the {name} jump limit from {limit_text(before, map)} to {limit_text(after, map)}"
-    )
-  }
-
-  lines
+fn axis_lines(name: Str, before: Axis, after: Axis, pressure: Scale) -> List<Text> {
+  differences.axis_changes(before, after).map(change => match change {
+    :inserted(point) => "Inserted the {name} point {after.scale.both(point)}"
+    :removed(point) => "Removed the {name} point {before.scale.both(point)}"
+    :jump_limit(was, now) =>
+      "Changed the {name} jump limit from {limit_text(was, before.scale, pressure)}"
+        + " to {limit_text(now, after.scale, pressure)}"
+  })
 }
 
-fn limit_text(axis: Axis, map: Calibration) -> Text {
-  "{map.pressure.quantity(axis.jump_limit.rise)} per {axis.scale.quantity(axis.jump_limit.run)}"
+fn limit_text(limit: JumpLimit, along: Scale, pressure: Scale) -> Text {
+  "{pressure.quantity(limit.rise)} per {along.quantity(limit.run)}"
 }
 
 fn cell_lines(baseline: Calibration, map: Calibration, cells: [Cell]) -> List<Text> {
