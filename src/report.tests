@@ -1,7 +1,9 @@
 import ./block { Block }
 import ./edits
 import ./insertion
+import ./model { Table }
 import ./samples
+import ./scale { Amount }
 
 fn as_baseline(map: Calibration) -> Baseline { Baseline.decode(table_file.encode(map)) }
 
@@ -64,30 +66,130 @@ test "it lists what was changed outside the editor" {
 test "the baseline and the report are enough to rebuild the table" (
   before: samples.Sketch,
   after: samples.Sketch,
+  limits: (JumpLimit, JumpLimit),
 ) {
-  (baseline, map) = (before.build(), after.build())
-  var rebuilt = by_position(baseline)
-  for line in body(baseline, map).lines() {
-    match line.words().list() {
-      ["Removed", _, "pedal", _, point, ..] => rebuilt.retain((at, _) => at.0 != point)
-      ["Removed", _, "speed", _, point, ..] => rebuilt.retain((at, _) => at.1 != point)
-      [pedal, speed, _, _, _, _, now, _, ..] if pedal.to_float() is not none =>
-        rebuilt[("{pedal}", "{speed}")] = "{now}"
-      else => {}
+  baseline = before.build()
+
+  // The closer ones share more of their points and cells with the baseline.
+  for sketch in [
+    after,
+    samples.Sketch { ..before, values: after.values },
+    samples.Sketch { ..before, pedal_gaps: after.pedal_gaps },
+    samples.Sketch { ..before, speed_gaps: after.speed_gaps },
+  ] {
+    for map in [sketch.build(), with_limits(sketch.build(), limits.0, limits.1)] {
+      expect rebuilt(baseline, body(baseline, map)) == map
     }
   }
-
-  expect rebuilt == by_position(map)
 }
 
-fn by_position(map: Calibration) -> Map<(Text, Text), Text> {
-  var cells = Map<(Text, Text), Text>()
-  for row, pedal in map.pedal.points {
-    for column, speed in map.speed.points {
-      cells[(map.pedal.scale.number(pedal), map.speed.scale.number(speed))] =
-        "{map.cells[row][column]}"
+fn with_limits(map: Calibration, pedal: JumpLimit, speed: JumpLimit) -> Calibration {
+  Calibration.new(
+    Axis.new(map.pedal.scale, map.pedal.points, pedal),
+    Axis.new(map.speed.scale, map.speed.points, speed),
+    map.pressure,
+    map.cells,
+  )
+}
+
+// Returns the number in a section's title, and its lines.
+fn read_section(report: Str, title: Str) -> (Int, List<Text>) {
+  section =
+    report.split_text("\n\n").first_where(part => part.starts_with(title)) else panic("no {title}")
+  lines = section.lines()
+  (integer(lines[0].trim_prefix(title)), lines[1..].map(line => "{line}"))
+}
+
+fn integer(word: Str) -> Int {
+  word.trim_chars(ascii_set("(#)")).to_int() else panic("{word} isn't an integer")
+}
+
+// The number of steps that an amount comes to exactly. A jump limit may be too large for an Amount.
+fn steps(scale: Scale, word: Str) -> Int {
+  (whole, places) = word.cut('.')
+  digits = places else ""
+  units = i128(integer("{whole}{digits}")) * 10.pow(Amount.places - digits.size)
+  expect units % scale.step.units == 0
+  Int(units / scale.step.units)
+}
+
+fn rebuilt_axis(name: Str, axis: Axis, pressure: Scale, lines: [Text]) -> Axis {
+  var points = copy axis.points, limit = axis.jump_limit
+  for line in lines.filter(line => line.contains(" the {name} ")) {
+    match line.words().list() {
+      [verb, _, _, "point", amount, unit, stored] => {
+        point = integer(stored)
+        expect steps(axis.scale, amount) == point and unit == axis.scale.unit
+        expect verb == if points.has(point) { "Removed" } else { "Inserted" }
+        if verb == "Removed" { points.retain(other => other != point) } else { points.push(point) }
+      }
+      [
+        "Changed",
+        _,
+        _,
+        _,
+        _,
+        "from",
+        old_rise,
+        _,
+        "per",
+        old_run,
+        _,
+        "to",
+        rise,
+        _,
+        "per",
+        run,
+        _,
+      ] => {
+        expect limit
+          == JumpLimit { rise: steps(pressure, old_rise), run: steps(axis.scale, old_run) }
+        limit = JumpLimit { rise: steps(pressure, rise), run: steps(axis.scale, run) }
+        expect limit != axis.jump_limit
+      }
+      else => panic("can't read {line}")
     }
   }
 
-  cells
+  Axis.new(axis.scale, points.sorted(), limit)
+}
+
+// Checks every column of a row, and returns its position and its stored value.
+fn read_row(baseline: Calibration, line: Str) -> ((Int, Int), Int) {
+  (words, pressure, plain) = (line.words().list(), baseline.pressure, Table.of(baseline))
+  (pedal, speed) = (steps(baseline.pedal.scale, words[0]), steps(baseline.speed.scale, words[1]))
+  now = integer(words[6])
+  if plain.response(pedal, speed) is some(was) {
+    expect words[2..5].map(word => steps(pressure, word)) == [was, now, now - was]
+    expect words[5..8].map(word => integer(word)) == [was, now, now - was]
+    expect [words[4], words[7]].all(change => change.starts_with("+") == (now > was))
+  } else {
+    expect steps(pressure, words[3]) == now and [2, 4, 5, 7].all(at => words[at] == "-")
+  }
+
+  expect plain.cell_at(pedal, speed) != now
+  expect words[8..].join(" ") == if plain.cell_at(pedal, speed) is none { "new" } else { "" }
+  ((pedal, speed), now)
+}
+
+// Applies a report to its baseline, and checks each count and each old value on the way.
+fn rebuilt(baseline: Calibration, report: Str) -> Calibration {
+  (change_count, changes) = read_section(report, "Axis changes: ")
+  expect change_count == changes.size
+  pedal = rebuilt_axis("pedal", baseline.pedal, baseline.pressure, changes)
+  speed = rebuilt_axis("speed", baseline.speed, baseline.pressure, changes)
+
+  (cell_count, lines) = read_section(report, "Cells that differ: ")
+  rows = lines.filter(line => line.words().first()?.to_float() is not none)
+  listed = Map.of(rows, row => read_row(baseline, row))
+  expect cell_count == rows.size and cell_count == listed.size
+
+  plain = Table.of(baseline)
+  cells: List<List<scale.Stored>> = pedal.points.map(down => speed.points.map(across => {
+    listed.get((down, across))
+      else plain.cell_at(down, across)
+      else panic("a new cell isn't listed")
+  }))
+
+  Calibration.new(pedal, speed, baseline.pressure, cells)
 }
