@@ -1,33 +1,6 @@
-// A Session runs the view with no terminal.
-import extra/tui { Frame }
+import ./bench { Bench, down, end, escape, left, page_down, right, shift_down, up }
 import ./calibration { Calibration }
-import ./report { Baseline }
 import ./samples
-
-const up = "\x1b[A"
-const down = "\x1b[B"
-const right = "\x1b[C"
-const left = "\x1b[D"
-const shift_down = "\x1b[1;2B"
-const end = "\x1b[F"
-const page_down = "\x1b[6~"
-const escape = "\x1b"
-
-type Bench { app: App, session: ui.Session }
-
-fn Bench.new(map: Calibration = samples.small(), size: (Int, Int) = (80, 24)) -> Bench {
-  Bench { app: App.new(Baseline { map, digest: "" }, map), session: ui.Session.new(size) }
-}
-
-fn Bench.render(edit self) -> Frame {
-  @session.render((edit provider) => with ui.View = edit provider { show(edit @app) })
-}
-
-// Returns the text on the screen after these keys are typed.
-fn Bench.press(edit self, keys: Str) -> Text {
-  @session.send_keys(keys, uses_alt: false)
-  @render().text()
-}
 
 fn screen_after(keys: Str) -> Text {
   var bench = Bench.new()
@@ -232,16 +205,31 @@ test "the rules hold whatever is typed, on a screen of any size" (
   columns: u8,
   rows: u8,
 ) {
-  var bench = Bench.new(size: (columns % 100, rows % 40))
+  expect_rules_to_hold(samples.small(), choices, size: (columns % 100, rows % 40))
+}
+
+test "the rules hold whatever is typed, on a table of any shape" (
+  sketch: samples.Sketch,
+  is_rising: Bool,
+  choices: Gestures,
+) {
+  expect_rules_to_hold(if is_rising { sketch.build_rising() } else { sketch.build() }, choices)
+}
+
+fn expect_rules_to_hold(start: Calibration, choices: [u8], size: (Int, Int) = (80, 24)) {
+  var bench = Bench.new(start, size)
   for choice in choices {
     before = bench.app.map
-    _ = bench.press(gestures[choice % gestures.size])
+    gesture = gestures[choice % gestures.size]
+    _ = bench.press(gesture)
     (app, map) = (bench.app, bench.app.map)
     expect app.selection().bottom < map.pedal.size() and app.selection().right < map.speed.size()
     expect not (map.is_reviewed and has_reversal(map))
     if app.notice is some(:refused(_)) { expect map == before }
+    if map.is_reviewed and map != before { expect gesture is "r" | "u" | "U" }
+    if app.probe is some(at) { expect response.is_inside(map, at) }
   }
 
   while not bench.app.past.is_empty() { bench.app.undo() }
-  expect bench.app.map.value == samples.small()
+  expect bench.app.map.value == start
 }
