@@ -56,3 +56,55 @@ pub fn Table.response(self, pedal: Int, speed: Int) -> Int? {
 pub fn Table.cell_at(self, pedal: Int, speed: Int) -> Int? {
   @cells[try @pedal.find(pedal)][try @speed.find(speed)]
 }
+
+pub fn Table.column(self, column: Int) -> List<Int> { @cells.map(row => row[column]) }
+
+// What smoothing makes of one value in a row or a column.
+pub fn smoothed(points: [Int], values: [Int], at: Int) -> Int {
+  if at == 0 or at == points.size - 1 { return values[at] }
+  span = points[at + 1] - points[at - 1]
+  line = values[at - 1] * span + (values[at + 1] - values[at - 1]) * (points[at] - points[at - 1])
+  rounded(values[at] * span + line, 2 * span)
+}
+
+// The same response on other axes.
+pub fn Table.resampled(self, pedal: [Int], speed: [Int]) -> Table {
+  cells = pedal.map(down => speed.map(across => {
+    @response(within(@pedal, down), within(@speed, across)) else panic("that's on both axes")
+  }))
+
+  Table { pedal, speed, cells, is_reviewed: false }
+}
+
+fn within(points: [Int], position: Int) -> Int {
+  position.clamp(points[0], points[points.size - 1])
+}
+
+pub fn Table.reversals(self) -> Int {
+  var count = 0
+  for row in 1..@pedal.size {
+    for column in 0..@speed.size {
+      if @cells[row][column] < @cells[row - 1][column] { count += 1 }
+    }
+  }
+
+  count
+}
+
+// Counts the slopes that are above rise / run, along either axis.
+pub fn Table.steep_jumps(self, rise: Int, run: Int) -> Int {
+  var count = @cells.sum(row => jumps_along(@speed, row, rise, run))
+  for column in 0..@speed.size { count += jumps_along(@pedal, @column(column), rise, run) }
+  count
+}
+
+fn jumps_along(points: [Int], values: [Int], rise: Int, run: Int) -> Int {
+  var count = 0
+  for at in 1..points.size {
+    if (values[at] - values[at - 1]).abs() * run > (points[at] - points[at - 1]) * rise {
+      count += 1
+    }
+  }
+
+  count
+}

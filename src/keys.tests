@@ -1,0 +1,208 @@
+// Types generated sessions into the editor, and compares it with a plain one after each action.
+import ./bench { Bench }
+import ./model { Table, rounded }
+import ./samples { Sketch }
+import ./scale { Scale }
+
+// These reach a little beyond the ranges of a Sketch's table.
+type Pressure = Int where -105 <= it <= 105
+type Point = Int where -55 <= it <= 100
+type Percent = Int where -50 <= it <= 250
+
+// A number is typed as a stored integer, or as an amount that's some tenths of a step above one.
+table Spelling | tenths: Int {
+  stored       | 0
+  exact        | 0
+  below_tie    | 4
+  tie          | 5
+  above_tie    | 6
+}
+
+table Move | keys: Str       | rows: Int | columns: Int {
+  up       | bench.up        | -1        | 0
+  down     | bench.down      | 1         | 0
+  left     | bench.left      | 0         | -1
+  right    | bench.right     | 0         | 1
+  top      | bench.page_up   | -1000     | 0
+  bottom   | bench.page_down | 1000      | 0
+  first    | bench.home      | 0         | -1000
+  last     | bench.end       | 0         | 1000
+}
+
+type Action =
+  | move(Move)
+  | toggle_block
+  | drop_block
+  | select_all
+  | set(Pressure, Spelling)
+  | raise
+  | lower
+  | scale(Percent)
+  | smooth_pedal
+  | smooth_speed
+  | insert_pedal(Point, Spelling)
+  | insert_speed(Point, Spelling)
+  | probe(pedal: Point, speed: Point, Spelling)
+  | review
+  | undo
+  | redo
+
+fn Spelling.text(self, steps: Int, scale: Scale) -> Text {
+  if self is :stored {
+    "#{steps}"
+  } else {
+    "{(scale.step * (10 * steps + @tenths)).div(10, :down)}"
+  }
+}
+
+fn Spelling.stored_value(self, steps: Int) -> Int {
+  if @tenths < 5 { steps } else { steps + 1 }
+}
+
+// The plain editor. It only takes its scales from the real table.
+data Place { plain: Table, cursor: (Int, Int) = (0, 0), anchor: (Int, Int)? = none }
+
+data Editor {
+  pedal: Scale,
+  speed: Scale,
+  pressure: Scale,
+  now: Place,
+  past: List<Place> = [],
+  future: List<Place> = [],
+}
+
+fn Editor.keys_for(self, action: Action) -> Text {
+  match action {
+    :move(move) => move.keys
+    :toggle_block => " "
+    :drop_block => bench.escape
+    :select_all => "a"
+    :set(steps, spelling) => "{spelling.text(steps, @pressure)}\r"
+    :raise => ">"
+    :lower => "<"
+    :scale(percent) => "*{(F64(percent) / 100.0).to_fixed(2)}\r"
+    :smooth_pedal => "m"
+    :smooth_speed => "M"
+    :insert_pedal(point, spelling) => "i{spelling.text(point, @pedal)}\r"
+    :insert_speed(point, spelling) => "I{spelling.text(point, @speed)}\r"
+    :probe(pedal, speed, spelling) =>
+      "p{spelling.text(pedal, @pedal)} {spelling.text(speed, @speed)}\r"
+    :review => "r"
+    :undo => "u"
+    :redo => "U"
+  }
+}
+
+// Returns false if the action should be refused.
+fn Editor.act(edit self, action: Action) -> Bool {
+  Place { plain, cursor, anchor } = copy @now
+  last = (plain.pedal.size - 1, plain.speed.size - 1)
+  match action {
+    :move(move) => @now.cursor =
+      ((cursor.0 + move.rows).clamp(0, last.0), (cursor.1 + move.columns).clamp(0, last.1))
+    :toggle_block => @now.anchor = if anchor is none { cursor } else { none }
+    :drop_block => @now.anchor = none
+    :select_all => (@now.anchor, @now.cursor) = ((0, 0), last)
+    :set(steps, spelling) => return @fill((_, _) => spelling.stored_value(steps))
+    :raise => return @fill((row, column) => plain.cells[row][column] + 1)
+    :lower => return @fill((row, column) => plain.cells[row][column] - 1)
+    :scale(percent) =>
+      return @fill((row, column) => rounded(plain.cells[row][column] * percent, 100))
+    :smooth_pedal =>
+      return @fill((row, column) => model.smoothed(plain.pedal, plain.column(column), row))
+    :smooth_speed =>
+      return @fill((row, column) => model.smoothed(plain.speed, plain.cells[row], column))
+    :insert_pedal(steps, spelling) => {
+      (pedal, row) = inserted(plain.pedal, spelling.stored_value(steps), @pedal) else return false
+      @go_to(Place { plain: plain.resampled(pedal, plain.speed), cursor: (row, cursor.1) })
+    }
+    :insert_speed(steps, spelling) => {
+      (speed, column) =
+        inserted(plain.speed, spelling.stored_value(steps), @speed) else return false
+      @go_to(Place { plain: plain.resampled(plain.pedal, speed), cursor: (cursor.0, column) })
+    }
+    :probe(_, _, _) => return @probed(action) is not none
+    :review => {
+      if plain.reversals() > 0 { return false }
+      @go_to(Place { ..@now, plain: Table { ..plain, is_reviewed: not plain.is_reviewed } })
+    }
+    :undo => {
+      earlier = @past.pop() else return false
+      @future.push(replace(edit @now, earlier))
+    }
+    :redo => {
+      later = @future.pop() else return false
+      @past.push(replace(edit @now, later))
+    }
+  }
+
+  true
+}
+
+fn Editor.go_to(edit self, take place: Place) {
+  @past.push(replace(edit @now, place))
+  @future = []
+}
+
+fn Editor.fill(edit self, value_at: fn(Int, Int) -> Int) -> Bool {
+  (from, to) = (@now.anchor else @now.cursor, @now.cursor)
+  var cells = @now.plain.cells
+  for row in min(from.0, to.0)..=max(from.0, to.0) {
+    for column in min(from.1, to.1)..=max(from.1, to.1) {
+      cells[row][column] = value_at(row, column)
+      if not (@pressure.min <= cells[row][column] <= @pressure.max) { return false }
+    }
+  }
+
+  if cells != @now.plain.cells {
+    @go_to(Place { ..@now, plain: Table { ..@now.plain, cells, is_reviewed: false } })
+  }
+
+  true
+}
+
+// Returns the new points and the new one's index, or none if it should be refused.
+fn inserted(points: [Int], point: Int, scale: Scale) -> (List<Int>, Int)? {
+  if points.has(point) or not (scale.min <= point <= scale.max) { return none }
+  ((points + [point]).sorted(), points.count(other => other < point))
+}
+
+fn Editor.probed(self, action: Action) -> Int? {
+  :probe(pedal, speed, spelling) = action else return none
+  @now.plain.response(spelling.stored_value(pedal), spelling.stored_value(speed))
+}
+
+test "the keys do what a plain editor does" (
+  sketch: Sketch,
+  is_rising: Bool,
+  actions: [Action; 24],
+) {
+  map = if is_rising { sketch.build_rising() } else { sketch.build() }
+  limit = map.pedal.jump_limit
+  var real = Bench.new(map, size: (100, 12))
+  var editor = Editor {
+    pedal: map.pedal.scale,
+    speed: map.speed.scale,
+    pressure: map.pressure,
+    now: Place { plain: Table.of(map) },
+  }
+
+  for action in actions {
+    screen = real.press(editor.keys_for(action))
+    is_accepted = editor.act(action)
+    plain = editor.now.plain
+    expect Table.of(real.app.map) == plain
+    expect (real.app.cursor.row, real.app.cursor.column) == editor.now.cursor
+    expect screen.contains("Refused: ") != is_accepted
+    if editor.probed(action) is some(pressure) { expect screen.contains(" bar (#{pressure})") }
+
+    title = screen.lines()[0]
+    expect title.contains(" {plain.reversals()} reversal")
+    expect title.contains(" {plain.steep_jumps(limit.rise, limit.run)} steep jump")
+    expect title.contains("REVIEWED") == plain.is_reviewed
+    expect title.contains("unsaved") == (plain != Table.of(map))
+
+    if real.app.prompt is not none { _ = real.press(bench.escape) }
+    if action is :probe(_, _, _) { _ = real.press(bench.escape) }
+  }
+}
