@@ -26,6 +26,9 @@ claim never uses App.undo except [keys.handle]
 claim never uses App.redo except [keys.handle]
 claim never uses App.new except [State.new]
 
+// Nothing else changes a file, so the claims of these two cover all that's written.
+claim never uses files except [files.read, Workspace.save, Workspace.rescue]
+
 // How long the program has to finish after a signal such as SIGTERM.
 const time_to_stop = 5s
 
@@ -42,6 +45,18 @@ fn State.new(take opened: Opened) -> State {
 }
 
 fn State.save_if_requested(edit self) {
+  claim before Workspace.save(_, baseline, map, overwrites) {
+    baseline == old @app.baseline.value
+      and map == old @app.map.value
+      and old @app.save_request is some(request)
+      and overwrites == (request is :overwriting)
+  }
+
+  // The table only counts as saved once both files are written.
+  claim if old @app.save_request is not none {
+    @app.has_unsaved_changes() == not Workspace.save returned _
+  }
+
   request = @app.save_request.take() else return
 
   // A save that fails may have been partly done.

@@ -22,7 +22,20 @@ Invalid is Shown {
   fn text(self) -> Text { @reason }
 }
 
+spec fn SavedAxis.describes(self, axis: Axis) -> Bool {
+  @scale == axis.scale and @points == axis.points and @jump_limit == axis.jump_limit
+}
+
 pub fn decode(contents: [u8]) -> Calibration {
+  // Opening a file changes no value, and adds no review mark.
+  claim if succeeds and json.decode_strict<SavedTable>(contents) returns file {
+    file.pedal.describes(result.pedal)
+      and file.speed.describes(result.speed)
+      and file.pressure == result.pressure
+      and file.cells == result.cells
+      and file.reviewed == result.is_reviewed
+  }
+
   saved = json.decode_strict<SavedTable>(contents) catch e {
     fail Invalid { reason: if e.path.is_empty() { "{e}" } else { "{e.path}: {e.reason}" } }
   }

@@ -27,12 +27,18 @@ CantOpen is Shown {
   fn text(self) -> Text { @reason }
 }
 
+fn table_in(folder: Path) -> Path { "{folder}/table.json" }
+fn report_in(folder: Path) -> Path { "{folder}/report.txt" }
+
 fn read_if_there(path: Path) -> List<u8>? {
   io.read(path) catch io.Error { reason: :missing, .. } { return none }
 }
 
 // Carries on from the table in the folder, or else starts from the baseline. It writes nothing.
 pub fn open(baseline_file: Path, folder: Path) -> Opened {
+  claim if succeeds { io.is_within(baseline_file, folder) returned false }
+  claim if succeeds { differences.is_comparable(result.baseline.map, result.map) }
+
   if io.is_within(baseline_file, folder) {
     fail CantOpen { reason: "keep the baseline outside FOLDER, so that saving can't replace it" }
   }
@@ -41,7 +47,7 @@ pub fn open(baseline_file: Path, folder: Path) -> Opened {
     fail CantOpen { reason: "{baseline_file.display()}: {e}" }
   }
 
-  table_path: Path = "{folder}/table.json"
+  table_path = table_in(folder)
   contents = read_if_there(table_path) else {
     workspace = Workspace { folder, known_table: none }
     return Opened { workspace, baseline, map: baseline.map, is_report_stale: false }
@@ -58,13 +64,16 @@ pub fn open(baseline_file: Path, folder: Path) -> Opened {
   }
 
   is_report_stale = contents != table_file.encode(map).bytes
-    or read_if_there("{folder}/report.txt") != report.text(baseline, map).into_bytes()
+    or read_if_there(report_in(folder)) != report.text(baseline, map).into_bytes()
   workspace = Workspace { folder, known_table: Frozen.of(contents) }
   Opened { workspace, baseline, map, is_report_stale }
 }
 
 // Keeps work that wasn't saved under a name that's free, and returns its path.
 pub fn Workspace.rescue(self, map: Calibration) -> Path {
+  // It can't replace anything.
+  claim never uses files except [io.make_folders, io.save_new]
+
   io.make_folders(@folder)
   var number = 0
   loop {
@@ -84,17 +93,34 @@ pub fn Workspace.rescue(self, map: Calibration) -> Path {
 
 // Unless `overwrites` is true, this refuses to replace a table that someone else has put there.
 pub fn Workspace.save(edit self, baseline: Baseline, map: Calibration, overwrites: Bool = false) {
-  (contents, report_text) = (table_file.encode(map).into_bytes(), report.text(baseline, map))
-  io.make_folders(@folder)
-  _lock = io.lock("{@folder}/", wait: lock_wait)
-  if not overwrites and read_if_there("{@folder}/table.json") is some(found) {
-    if found != contents and @known_table?.value != found { fail ChangedElsewhere {} }
-  }
+  spec table_path = table_in(old @folder)
+  spec report_path = report_in(old @folder)
+  claim never uses files except [files.read, io.make_folders, io.lock, io.remove, io.save]
+  claim before io.remove(path, _) { path.bytes == report_path.bytes and io.lock returned _ }
 
   // Two files can't be replaced at once. In this order, a crash can leave no report, but never one
   // about another table.
-  io.remove("{@folder}/report.txt")
-  io.save("{@folder}/table.json", contents)
+  claim before io.save(path, data, _) {
+    if io.save.calls.size == 0 {
+      io.remove returned _ and path.bytes == table_path.bytes and data == table_file.encode(map)
+    } else {
+      io.save returned _ and path.bytes == report_path.bytes and data == report.text(baseline, map)
+    }
+  }
+
+  claim if succeeds {
+    io.save.calls.size == 2 and io.save never failed and io.remove.calls.size == 1
+  }
+
+  (contents, report_text) = (table_file.encode(map).into_bytes(), report.text(baseline, map))
+  io.make_folders(@folder)
+  _lock = io.lock("{@folder}/", wait: lock_wait)
+  if not overwrites and read_if_there(table_in(@folder)) is some(found) {
+    if found != contents and @known_table?.value != found { fail ChangedElsewhere {} }
+  }
+
+  io.remove(report_in(@folder))
+  io.save(table_in(@folder), contents)
   @known_table = Frozen.of(contents)
-  io.save("{@folder}/report.txt", report_text)
+  io.save(report_in(@folder), report_text)
 }
