@@ -60,6 +60,12 @@ test "it says why it can't start" with scenarios {
       stderr: "brakemap: \"other.json\": no such file or folder\n",
     }
 
+    write_file("bad.json", example.replace("50, 100", "50, 50"))
+    expect run_command("bad.json work") == CommandResult {
+      exit_code: 1,
+      stderr: "brakemap: bad.json: pedal: points must increase strictly, but 50 follows 50\n",
+    }
+
     without_terminal = run_command("base.json work")
     expect without_terminal.exit_code == 1
     expect without_terminal.stderr.contains("can't use the terminal")
@@ -115,6 +121,9 @@ test "a second editor asks before it replaces the first one's table" with scenar
     press(first, ">s", "Saved table.json")
     press(second, ">>s", "Replace table.json?")
     expect first_cell("work/table.json") == 1
+    press(second, "np", "Probe at")
+    expect first_cell("work/table.json") == 1 and screen(second).contains("unsaved")
+    press(second, "s", "Replace table.json?")
     press(second, "y", "Saved table.json")
     expect first_cell("work/table.json") == 2
   })

@@ -1,3 +1,5 @@
+import codec
+import sha256
 import sim
 import system { FakeDisk, FakeLog }
 import tasks
@@ -47,6 +49,33 @@ test "a report that's missing, or is about another baseline, is noticed" {
   }
 
   expect reopen().is_report_stale
+}
+
+test "the report has the digests of the two files as they are on the disk" {
+  io.save("base.json", "  " + io.read_text("base.json"))  // The editor wouldn't write it this way.
+  save_new_session(raised(1))
+  for (label, file) in [
+    ("baseline  ", io.read("base.json")),
+    ("table     ", io.read("work/table.json")),
+  ] {
+    expect io.read_text("work/report.txt").contains("{label}{codec.hex(sha256.sha256(file))}\n")
+  }
+}
+
+test "a table that was edited by hand no longer has its report" {
+  save_new_session(raised(1))
+  (piece, replacement) = each(("1401", "1402"), ("false", "true"), ("1401", " 1401"))
+  io.save("work/table.json", io.read_text("work/table.json").replace(piece, replacement))
+  expect reopen().is_report_stale
+}
+
+test "a table isn't opened if any of its three scales differs from the baseline's" {
+  save_new_session(raised(1))
+  (piece, replacement) = each(("mm", "cm"), ("0.5,", "0.25,"), ("511", "512"), ("4095", "4000"))
+  io.save("work/table.json", io.read_text("work/table.json").replace(piece, replacement))
+  expect reopen() fails CantOpen {
+    reason: "work/table.json: its units, steps or ranges aren't the baseline's",
+  }
 }
 
 test "it won't open what it couldn't save safely" {
