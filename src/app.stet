@@ -79,7 +79,16 @@ pub fn App.new(take baseline: Baseline, take map: Calibration) -> App {
 pub fn App.has_unsaved_changes(self) -> Bool { @saved != @map }
 
 // The cells that an edit applies to.
-pub fn App.selection(self) -> Block { Block.between(@anchor else @cursor, @cursor) }
+pub fn App.selection(self) -> Block {
+  claim result.has(@cursor.row, @cursor.column)
+  claim if @anchor is some(corner) {
+    result == Block.between(@cursor, corner)
+  } else {
+    result.top == result.bottom and result.left == result.right
+  }
+
+  Block.between(@anchor else @cursor, @cursor)
+}
 
 // The cursor stops at the table's edges.
 pub fn App.move_by(edit self, rows: Int, columns: Int) {

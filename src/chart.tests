@@ -24,6 +24,11 @@ test "a fall is red, however small" {
   expect not has_red(drawn(samples.small(), falling))
 }
 
+test "a level stretch isn't red" {
+  level = samples.with_cells([[0, 0, 0], [200, 0, 0], [200, 0, 0], [4000, 0, 0]])
+  expect not has_red(drawn(level, level))
+}
+
 test "any two tables can be drawn at any size" (
   map: samples.Sketch,
   baseline: samples.Sketch,

@@ -47,6 +47,25 @@ type Action =
   | undo
   | redo
 
+// Single actions seldom add up to a block that's then edited, so half of the turns select one
+// first.
+type Turn = act(Action) | act_on_block(to_corner: [Move; 2], to_opposite: [Move; 2], Action)
+
+fn Turn.actions(self) -> List<Action> {
+  match self {
+    :act(action) => [action]
+    :act_on_block([a, b], [c, d], action) => [
+      :drop_block,
+      :move(a),
+      :move(b),
+      :toggle_block,
+      :move(c),
+      :move(d),
+      action,
+    ]
+  }
+}
+
 fn Spelling.text(self, steps: Int, scale: Scale) -> Text {
   if self is :stored {
     "#{steps}"
@@ -172,11 +191,7 @@ fn Editor.probed(self, action: Action) -> Int? {
   @now.plain.response(spelling.stored_value(pedal), spelling.stored_value(speed))
 }
 
-test "the keys do what a plain editor does" (
-  sketch: Sketch,
-  is_rising: Bool,
-  actions: [Action; 24],
-) {
+test "the keys do what a plain editor does" (sketch: Sketch, is_rising: Bool, turns: [Turn; 24]) {
   map = if is_rising { sketch.build_rising() } else { sketch.build() }
   limit = map.pedal.jump_limit
   var real = Bench.new(map, size: (100, 12))
@@ -187,7 +202,7 @@ test "the keys do what a plain editor does" (
     now: Place { plain: Table.of(map) },
   }
 
-  for action in actions {
+  for action in turns.flat_map(turn => turn.actions()) {
     screen = real.press(editor.keys_for(action))
     is_accepted = editor.act(action)
     plain = editor.now.plain

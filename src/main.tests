@@ -144,10 +144,24 @@ test "Ctrl-C and signals keep unsaved changes, each in a new file" with scenario
   })
 }
 
+test "a lost terminal keeps unsaved changes" with scenarios {
+  with_example(() => {
+    editor = start_editor()
+    press(editor, ">", "(#1)")
+    editor.close_input()
+    expect editor.wait_for_exit(10s) == 130
+    expect first_cell("work/unsaved-1.json") == 1
+  })
+}
+
 test "a table whose report is missing opens with a warning" with scenarios {
   with_example(() => {
     write_file("work/table.json", example)
-    expect screen(start_editor()).contains("report.txt is missing or out of date")
+    editor = start_editor()
+    expect screen(editor).contains("report.txt is missing or out of date")
+    press(editor, "q", "Quit without saving?")
+    press(editor, "ns", "Saved table.json")
+    expect read_file("work/report.txt") is not none
   })
 }
 

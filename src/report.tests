@@ -53,6 +53,22 @@ test "it lists flags, new points and changed cells, but not cells that only move
     """
 }
 
+test "it lists every kind of flag, and says that a review was lost" {
+  var baseline = samples.small()
+  baseline.mark_reviewed()
+  map = edits.apply(baseline, Block { top: 2, left: 1, bottom: 2, right: 1 }, :set(219))
+  expect body(baseline, map).starts_with("""
+    The table is not reviewed, and the baseline is reviewed.
+
+    Flags: 1 reversal, 2 steep jumps
+      Reversal at 50.0 km/h: 11.00 to 10.95 bar from 10.0 to 20.0 mm
+      Steep jump at 50.0 km/h: 10.95 to 65.00 bar from 20.0 to 40.0 mm
+      Steep jump at 20.0 mm: 25.00 to 10.95 bar from 0.0 to 50.0 km/h
+
+    Axis changes: 0
+    """)
+}
+
 test "it lists what was changed outside the editor" {
   baseline = insertion.add_speed_point(samples.small(), 200)
   by_hand =

@@ -68,6 +68,11 @@ test "flags are marked in the table, and listed" {
   expect screen.contains("▼ Reversal at 50.0 km/h: 11.00 to 10.95 bar from 10.0 to 20.0 mm")
 }
 
+test "a jump along the speed axis alone is marked" {
+  var bench = Bench.new(samples.with_cells([[0, 0, 0], [0, 0, 0], [0, 0, 0], [0, 0, 401]]))
+  expect bench.press("").contains("20.05  401!")
+}
+
 test "n visits every flag, even two on one cell, and then starts again" {
   var bench = Bench.new(flawed())
   for expected in [
@@ -170,6 +175,11 @@ test "the chart follows the cursor's speed, or the probe's" {
 test "a minus sign starts a number, and isn't lost" {
   expect screen_after("{down}-5\r")
     .contains("Refused: at 10.0 mm, 0.0 km/h, stored value -100 is outside 0 to 4095")
+}
+
+test "a number's first character is never lost" {
+  (typed, stored) = each((".5", 10), ("+5", 100), ("#5", 5))
+  expect screen_after("{typed}\r").contains("bar (#{stored}).")
 }
 
 test "? lists the keys and the marks" {
