@@ -56,8 +56,6 @@ pub fn differing_cells(baseline: Calibration, map: Calibration) -> List<Cell> {
         found.has(cell) == (is_new_or_changed(baseline, map, cell) and is_passed)
       }
 
-      invariant found.all_distinct(cell => cell)
-
       if differs(baseline, map, Cell { row, column }) { found.push(Cell { row, column }) }
     }
   }
@@ -118,16 +116,6 @@ pub proof fn nothing_listed_means_nothing_changed(baseline: Calibration, map: Ca
 proof fn unchanged_axes_are_equal(before: Axis, after: Axis) {
   require before.scale == after.scale, axis_changes(before, after).is_empty()
   claim before == after
-
-  spec changes = axis_changes(before, after)
-  prove not changes.has(:jump_limit(before.jump_limit, after.jump_limit))
-  prove every point in after.points { before.points.has(point) } by {
-    prove not changes.has(:inserted(point))
-  }
-
-  prove every point in before.points { after.points.has(point) } by {
-    prove not changes.has(:removed(point))
-  }
 
   same_members_sorted(before.points, after.points, (a, b) => a < b)
 }

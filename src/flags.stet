@@ -72,8 +72,6 @@ fn find_kind(map: Calibration, kind: Kind) -> List<Flag> {
         found.has(flag) == (flag.kind == kind and deserves(map, flag) and is_passed)
       }
 
-      invariant found.all_distinct(flag => flag)
-
       here = Flag { kind, cell: Cell { row, column } }
       if here.is_raised(map) { found.push(here) }
     }

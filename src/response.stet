@@ -81,8 +81,9 @@ pub proof fn axis_points_give_their_cell(map: Calibration, row: Size, column: Si
 
   // The cell is a corner of its patch, so it has all of the weight.
   prove row == top or row == top + 1
-  prove column == left or column == left + 1
+  prove column == left or column == left + 1  // and likewise across
   prove is_nearest(pressure_at(map, at), cell * width * height, height * width)
 
+  // A whole number rounds to itself.
   rounding_keeps_bounds(pressure_at(map, at), cell * width * height, height * width, cell, cell)
 }

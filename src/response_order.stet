@@ -58,6 +58,8 @@ proof fn row_totals_rise(map: Calibration, upper: Int, lower: Int, column: Size,
 
     // Neither cell falls from one row to the next, and neither weight is negative.
     mul_monotonic(map.cells[lower - 1][column], map.cells[lower][column], to - speed)
+
+    // The same goes for the next column.
     mul_monotonic(map.cells[lower - 1][column + 1], map.cells[lower][column + 1], speed - from)
   }
 }
