@@ -55,8 +55,18 @@ pub fn Axis.new(take scale: Scale, points: [Stored], jump_limit: JumpLimit) -> A
 }
 
 pub fn Axis.size(self) -> Size { @points.size }
-pub fn Axis.first(self) -> Stored { @points[0] }
-pub fn Axis.last(self) -> Stored { @points[@points.size - 1] }
+
+pub fn Axis.first(self) -> Stored {
+  claim @points.has(result) and every point in @points { result <= point }
+
+  @points[0]
+}
+
+pub fn Axis.last(self) -> Stored {
+  claim @points.has(result) and every point in @points { result >= point }
+
+  @points[@points.size - 1]
+}
 
 // Writes the point at an index with its unit.
 pub fn Axis.label(self, index: Size) -> Text { @scale.quantity(@points[index]) }
@@ -99,7 +109,12 @@ pub fn Axis.index_of(self, point: Stored) -> Size? {
   if @points.get(index) == point { index } else { none }
 }
 
-pub fn Axis.covers(self, position: i128) -> Bool { @first() <= position <= @last() }
+pub fn Axis.covers(self, position: i128) -> Bool {
+  claim result
+    == (@points.any(point => point <= position) and @points.any(point => point >= position))
+
+  @first() <= position <= @last()
+}
 
 // Returns the index of the point that begins the segment which a position is in.
 pub fn Axis.segment(self, position: Stored) -> Size {
