@@ -16,7 +16,7 @@
 7. Saving never damages the baseline, or the table that I saved before.
 
 ## Other rules
-- An amount is rounded before its range is checked, and a tie goes up. One with more than ten places is refused.
+- An amount is rounded before its range is checked, and a tie goes up. It may have an exponent, as in `1e2`. One that needs more than ten places, or is beyond about 922 million, is refused, though a `#` integer reaches the whole range.
 - Equal pressure at two pedal points isn't a reversal. Pressure may fall as speed rises.
 - An edit that changes a stored integer or adds a point takes the review mark off, and undo puts it back. The mark isn't a signature: it survives an edit of the file by hand, unless that breaks a rule.
 - A file that breaks a rule isn't opened, and nor is one with an unknown field. That includes a review mark on a table with a reversal.

@@ -31,19 +31,38 @@ For your own controller, copy [examples/baseline.json](examples/baseline.json) a
 - An axis's `jump_limit` lets pressure change by `rise` steps for each `run` steps along that axis. Anything steeper is flagged.
 
 ## What's proved
+**The table**
 - In every table, axis points increase strictly, and every point and cell is within its range.
-- A table that's marked as reviewed has no reversal, and its interpolated response never falls with more pedal, at any speed. Any table without a reversal can be marked.
+- A table that's marked as reviewed has no reversal. Any table without a reversal can be marked, and its interpolated response never falls with more pedal, at any speed.
 - Interpolation is bilinear, is rounded once to the nearest step, and can't overflow. At axis points it gives the cell exactly.
-- The list of flags has every reversal and steep jump, and nothing else.
-- An amount is rounded to the nearest step, and so is each cell that's scaled.
-- An edit of a block is refused just when one of its cells would be out of range. Otherwise it changes no cell outside the block, and gives a table that isn't marked as reviewed.
-- A new axis point is refused just when it's out of range or already there, and it keeps every existing cell.
-- The list of cells that differ has just those that are new or changed since the baseline.
+- The list of flags has every reversal and steep jump once, and nothing else. Its summary gives the number of each.
+
+**Editing**
+- A typed amount is rounded to the nearest step, and so is each cell that's scaled. A `#` integer is taken as it is.
+- A pressure, factor, nudge or smoothing is refused just when its number can't be read, or one of the selected cells would be out of range. Otherwise it's stored in those cells, and no other value changes.
+- Smoothing moves each cell halfway to the line between its two neighbors, to the nearest step, and leaves the ends of the axis alone. It's never refused. Along pedal travel, it puts no reversal in a table that has none.
+- A new axis point is refused just when it can't be read, is out of range or is already there. It keeps every existing cell, scale and jump limit. Its cells are the response that was there, or that at the nearest end. The table then has a reversal just if it had one before.
+- The probe goes to the position that's typed, to the nearest step, unless that can't be read or is beyond the axes.
+- A refusal leaves the table exactly as it was, with its review mark and its undo history.
+- Every change can be undone. Undo and redo bring back exactly the table that was there.
+- Once a table is open, only `r`, `u` or `U` puts the review mark on, and `r` changes no value. Any other change takes the mark off.
+
+Apart from those three keys, these proofs begin at the command that a key calls, or at the text in the prompt. They end at the editor's state, before it's drawn.
+
+**Files and the report**
+- A table that's read has just the values and the review mark that are in its JSON.
+- The lists behind the report have each new or changed cell, inserted or removed point and changed jump limit once, and nothing else. If they're empty, the table differs from the baseline in its review mark at most.
+- A save takes the folder's lock, removes the old report, writes the current table, and then writes that table's report. No step begins unless the last has succeeded, and the save only counts once they all have.
+- The only other write keeps unsaved changes in a new file, and can't replace one.
+
+These proofs don't say what text is written for a table or its report, or what a crash leaves on the disk.
 
 ## What's only tested
-- Reading what's typed, the keys, undo, and all that's drawn. That includes leaving the table alone after a refusal.
-- The values that smoothing and insertion choose.
-- The file's format and the report's text, including its list of axis changes.
-- Saving, with simulated crashes, power cuts, failing disks and a second editor.
+- Which command each of the other keys calls, typing into the prompt, moving the cursor and the probe, and all that's drawn. Generated sessions on generated tables are compared with a plain model after each action.
+- The saved table's text, by reading it back, and that a sound file is opened.
+- The report's text. A test rebuilds generated tables from their reports, and checks each column of the cells and both counts of differences. Its flags, digests and review line are tested on examples.
+- Saving, with simulated crashes, power cuts, failing disks and a second editor. So are noticing a stale report, and keeping changes after an interruption.
 
-The runtime lets the program read only the baseline and the folder, and write only inside the folder.
+## What's checked at run time
+- The runtime lets the program read only the baseline and the folder, and write only inside the folder, even through a link. The editor checks that the baseline is outside the folder before it starts. Together, those keep a save from touching the baseline.
+- The selection and the probe are checked to be inside the table when they're used. The proofs are about calls that return, and only a few rule out a panic. If a key did cause one, the editor would say so, and go back to its state before that key.
