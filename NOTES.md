@@ -27,5 +27,5 @@
 - The table and the baseline must have the same units, steps and ranges, and the baseline must be outside the folder.
 - A save that fails partway can leave the folder without a report. The editor says so when it next opens, and `s` writes it again.
 - If table.json has changed since this editor read it, saving asks before replacing it.
-- `q` asks before it loses changes. After Ctrl-C, a signal or a lost terminal, they go to a new `unsaved-N.json` in the folder, or are printed if that fails. To carry on from that file, rename it to table.json.
+- `q` asks before it loses changes. After Ctrl-C, SIGTERM, SIGINT, SIGHUP, SIGQUIT or a lost terminal, they go to a new `unsaved-N.json` in the folder, or are printed if that fails. The four signals keep them even while the terminal is frozen. Any other that ends the editor, such as SIGKILL, loses them. To carry on from that file, rename it to table.json.
 - The exit code is 0 after `q`, 130 after Ctrl-C, 1 if the files or the terminal can't be used, and 2 for wrong arguments.

@@ -6,10 +6,12 @@ import cli
 import io
 import screen_io { ScreenIo }
 import system
+import tasks
 import terminal
 import extra/term_ui as ui
 import ./app { App }
 import ./keys
+import ./stoppable_screen { StoppableScreen }
 import ./table_file
 import ./view
 import ./workspace { ChangedElsewhere, Opened, Workspace }
@@ -29,10 +31,10 @@ claim never uses App.new except [State.new]
 // Nothing else changes a file, so the claims of these two cover all that's written.
 claim never uses files except [files.read, Workspace.save, Workspace.rescue]
 
-// How long the program has to finish after a signal such as SIGTERM.
-const time_to_stop = 5s
+// How long the program has to keep unsaved changes after a signal such as SIGTERM.
+const time_to_stop = 60s
 
-type State { app: App, workspace: Workspace }
+type State { app: App, workspace: Workspace, rescue_failure: io.Error? = none }
 
 fn State.new(take opened: Opened) -> State {
   var app = App.new(opened.baseline, opened.map)
@@ -74,15 +76,23 @@ fn State.save_if_requested(edit self) {
   @app.set_notice(:done("Saved table.json and report.txt."))
 }
 
-// Takes over the terminal, runs the view until it ends, and then puts the terminal back.
-fn State.run_on_screen(edit self) -> ui.Ending {
+fn State.run_view(edit self) -> ui.Ending {
   // Leaving the mouse to the terminal lets people copy numbers from the screen.
   options = ui.Options { uses_mouse: false, uses_alt: false }
+  ui.run(edit self, options, (edit draft, edit provider) => with ui.View = edit provider {
+    view.show(edit draft.app)
+    draft.save_if_requested()
+  })
+}
+
+// Takes over the terminal, runs the view until it ends, and then puts the terminal back.
+fn State.run_on_screen(edit self) -> ui.Ending {
   (ending, received) = terminal.full_screen(time_to_stop, screen => with ScreenIo = screen.io() {
-    ui.run(edit self, options, (edit draft, edit provider) => with ui.View = edit provider {
-      view.show(edit draft.app)
-      draft.save_if_requested()
-    })
+    view_ending = with ScreenIo = StoppableScreen {} { @run_view() }
+
+    // This comes before the terminal is put back, since that may never finish.
+    if view_ending is :interrupted { @rescue() }
+    view_ending
   })
 
   // If a signal stopped the program, it exits by that signal once main has returned.
@@ -91,15 +101,22 @@ fn State.run_on_screen(edit self) -> ui.Ending {
 }
 
 // The user didn't choose to save these changes or to lose them, so they go in a file of their own.
-fn State.rescue(self) {
+fn State.rescue(edit self) {
   is_untouched = @app.past.is_empty() and @app.future.is_empty()
   if is_untouched or not @app.has_unsaved_changes() { return }
-  path = @workspace.rescue(@app.map) catch e {
-    Console.print(table_file.encode(@app.map))
-    return Log.line("brakemap: can't keep your changes, so the table is printed above: {e}")
+  path = tasks.uncanceled(forever, () => @workspace.rescue(@app.map)) catch e {
+    @rescue_failure = e
+    return
   }
 
   Log.line("brakemap: your unsaved changes are in {path.display()}")
+}
+
+// This has to wait until the terminal is put back, or the table would vanish with the screen.
+fn State.print_if_not_rescued(self) {
+  failure = @rescue_failure else return
+  Console.print(table_file.encode(@app.map))
+  Log.line("brakemap: can't keep your changes, so the table is printed above: {failure}")
 }
 
 fn main() -> u8 {
@@ -110,11 +127,11 @@ fn main() -> u8 {
 
   var state = State.new(opened)
   ending = state.run_on_screen() catch e {
-    state.rescue()
+    state.print_if_not_rescued()
     return io.report(1, "brakemap: can't use the terminal: {e}")
   }
 
   if ending is :quit { return 0 }
-  state.rescue()
+  state.print_if_not_rescued()
   130  // as a shell reports Ctrl-C
 }

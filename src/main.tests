@@ -180,5 +180,6 @@ test "changes that can't be kept are printed" with scenarios {
     scenarios.set_disk_fault(:full)
     editor.type_text(">\x03")
     expect editor.wait_for_exit(5s) == 130 and editor.terminal_output().contains("[   1,    0,")
+    expect screen(editor).contains("[3000, 3080,")  // It didn't vanish with the editor's screen.
   })
 }
