@@ -1,6 +1,8 @@
+import ./axis { Axis, JumpLimit }
 import ./bench { Bench, down, end, escape, left, page_down, right, shift_down, up }
 import ./calibration { Calibration }
 import ./samples
+import ./scale { Scale }
 
 fn screen_after(keys: Str) -> Text {
   var bench = Bench.new()
@@ -242,4 +244,24 @@ fn expect_rules_to_hold(start: Calibration, choices: [u8], size: (Int, Int) = (8
 
   while not bench.app.past.is_empty() { bench.app.undo() }
   expect bench.app.map.value == start
+}
+
+// A controller whose steps are all 1/1024, which takes ten places to write.
+fn finely_stepped() -> Calibration {
+  fine = Scale { unit: "bar", step: 0.0009765625, min: 0, max: 262143 }
+  limit = JumpLimit { rise: 4, run: 1 }
+  Calibration.new(
+    Axis.new(Scale { ..fine, unit: "mm" }, [0, 81920], limit),
+    Axis.new(Scale { ..fine, unit: "km/h" }, [0, 204800], limit),
+    fine,
+    [[0, 0], [153600, 163840]],
+  )
+}
+
+// What a reader takes from the screen, wherever its lines break.
+fn prose(screen: Str) -> Text { screen.words().map(word => "{word}").join(" ") }
+
+test "the probe's answer isn't cut off when the steps are fine" {
+  var bench = Bench.new(finely_stepped())
+  expect prose(bench.press("p70 150\r")).contains("137.8125000000 bar (#141120)")
 }
