@@ -1,8 +1,9 @@
 import ./axis { Axis, JumpLimit }
-import ./bench { Bench, down, end, escape, left, page_down, right, shift_down, up }
+import ./bench { Bench, down, end, escape, home, left, page_down, right, shift_down, up }
 import ./calibration { Calibration }
+import ./report
 import ./samples
-import ./scale { Scale }
+import ./scale { Scale, Step, Stored }
 
 fn screen_after(keys: Str) -> Text {
   var bench = Bench.new()
@@ -264,4 +265,55 @@ fn prose(screen: Str) -> Text { screen.words().map(word => "{word}").join(" ") }
 test "the probe's answer isn't cut off when the steps are fine" {
   var bench = Bench.new(finely_stepped())
   expect prose(bench.press("p70 150\r")).contains("137.8125000000 bar (#141120)")
+}
+
+type UsualStep = Step where it <= 100
+type Highest = Stored where it >= 4
+
+// All three scales are alike, and the first column falls from the highest pressure to the lowest.
+fn falling_throughout(unit: Scale) -> Calibration {
+  axis = Axis.new(unit, [unit.min, unit.max], JumpLimit { rise: 0, run: 1 })
+  Calibration.new(axis, axis, unit, [[unit.max, unit.max], [unit.min, unit.max]])
+}
+
+test "at 80 by 24, all that's said can be read, whatever the steps and ranges" (
+  step: UsualStep,
+  highest: Highest,
+) {
+  unit = Scale { unit: "km/h", step, min: -(highest / 2), max: highest }
+  (low, high, raised) = (unit.quantity(unit.min), unit.quantity(unit.max), unit.both(unit.min + 1))
+  var bench = Bench.new(falling_throughout(unit))
+
+  edited = prose(bench.press("{down}>"))
+  expect edited.contains("{high}, {low}: {raised}, baseline {unit.both(unit.min)}")
+  expect edited.contains(flags.find(bench.app.map)[0].describe(bench.app.map))
+  expect prose(bench.press("p")).contains("{unit.both(unit.max)}, {unit.both(unit.min)}: {raised}")
+  expect prose(bench.press("pa")).contains("4 cells: {low} to {high}, {low} to {high}")
+
+  // The report may take the arrows to read.
+  var seen = bench.press("d")
+  for _ in 0..12 { seen += bench.press("{right}{home}") + bench.press(end) }
+  words = Set.of(seen.replace("│", " ").replace("┃", " ").words().map(word => "{word}"))
+  for word in report.text(bench.app.baseline, bench.app.map).words() { expect words.has(word) }
+}
+
+const number_bytes = ascii_set("0123456789.")
+
+test "however narrow the screen is, the table and the chart show only whole numbers" {
+  map = if each(true, false) { samples.small() } else { finely_stepped() }
+  var true_numbers = Set<Text>()
+  for (unit, values) in [
+    (map.pedal.scale, map.pedal.points),
+    (map.speed.scale, map.speed.points),
+    (map.pressure, map.cells.flat_map(row => row)),
+  ] {
+    for value in values { true_numbers.extend([unit.number(value), "{value}"]) }
+  }
+
+  var bench = Bench.new(map, size: (each(1..=80), 24))
+  for line in bench.press(end).lines() {
+    if not line.starts_with("│") { continue }
+    spaced = line.bytes.map(byte => if number_bytes.has(byte) { byte } else { ' ' })
+    for number in spaced.utf8_lossy().words() { expect true_numbers.has(number) }
+  }
 }
