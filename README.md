@@ -19,7 +19,7 @@ The first argument is the baseline, which is only read. The second is a folder, 
 | `u` `U` | Undo, redo |
 | `p` | Probe. Type a position such as `25 80`, or use the arrows, with Shift for one step |
 | `n` | Go to the next flag |
-| `d` | Show the report |
+| `d` | Show the report, which the arrows scroll |
 | `r` | Mark as reviewed, or take the mark off |
 | `s` `q` `?` | Save, quit, list the keys |
 

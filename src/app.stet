@@ -49,6 +49,8 @@ pub type App {
   pub save_request: SaveRequest? = none,
   // The lines of the report, while it's on the screen.
   pub shown_report: Frozen<List<Text>>? = none,
+  // How many of its columns have been scrolled off to the left.
+  pub readonly report_column: Size = 0,
   pub readonly notice: Notice? = none,
   pub readonly past: List<Snapshot> = [],
   pub readonly future: List<Snapshot> = [],
@@ -228,6 +230,17 @@ fn App.refuse(edit self, take reason: Text) { @notice = :refused(reason) }
 
 pub fn App.show_report(edit self) {
   @shown_report = Frozen.of(report.text(@baseline, @map).lines().map(line => "{line}"))
+  @report_column = 0
+}
+
+const report_stride = 16
+
+// Scrolling stops while the widest line is still in sight.
+pub fn App.scroll_report(edit self, strides: Int) {
+  lines = @shown_report else return
+  widest = lines.map(line => line.size).max() else 0
+  @report_column =
+    (@report_column + strides * report_stride).clamp(0, max(widest - report_stride, 0))
 }
 
 // Where the user is looking: at the probe, or else at the cursor.

@@ -101,9 +101,12 @@ pub fn draw(edit frame: Frame, map: Calibration, baseline: Calibration, focus: P
   (focus_x, focus_y) = plot.locate(focus.pedal, pressure_at(map, focus))
   frame.put(left + focus_x / 2, focus_y / 4, "●", Style { bold: true })
 
-  last = map.pedal.scale.quantity(pedal.high)
   frame.put(0, 0, top.pad_start(left - 1), Style {})
   frame.put(0, rows - 1, bottom.pad_start(left - 1), Style {})
-  frame.put(left, rows, map.pedal.scale.quantity(pedal.low), Style {})
-  frame.put(frame.columns - tui.display_width(last), rows, last, Style {})
+
+  (first, last) = (map.pedal.scale.quantity(pedal.low), map.pedal.scale.quantity(pedal.high))
+  if tui.display_width(first) + tui.display_width(last) < columns {
+    frame.put(left, rows, first, Style {})
+    frame.put(frame.columns - tui.display_width(last), rows, last, Style {})
+  }
 }

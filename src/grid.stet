@@ -36,6 +36,10 @@ pub fn draw(edit frame: Frame, app: App) {
 
   left = pedal_widths.total() + 2
   pitch = widths.total() + 2
+
+  // Part of a number would look like another number.
+  if frame.columns < left + pitch { return frame.put(0, 0, "Too narrow", Style {}) }
+
   probed = probed_block(app)
   lit = probed else app.selection()
   center = if probed is some(block) {

@@ -36,7 +36,7 @@ pub fn handle(edit app: App) {
   }
 
   if app.shown_report is not none {
-    if ui.is_pressed(:escape, help: "back") or ui.is_pressed(:char('d')) { app.shown_report = none }
+    reading(edit app)
   } else if app.probe is not none {
     probing(edit app)
   } else {
@@ -74,6 +74,12 @@ fn editing(edit app: App) {
   if ui.is_pressed(:char('I')) { app.ask(:speed_point) }
   if ui.is_pressed(:char('u')) { app.undo() }
   if ui.is_pressed(:char('U')) { app.redo() }
+}
+
+fn reading(edit app: App) {
+  if ui.is_pressed(:left) { app.scroll_report(-1) }
+  if ui.is_pressed(:right, help: "scroll sideways") { app.scroll_report(1) }
+  if ui.is_pressed(:escape, help: "back") or ui.is_pressed(:char('d')) { app.shown_report = none }
 }
 
 fn probing(edit app: App) {

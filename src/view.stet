@@ -16,22 +16,22 @@ const rows_for_extras = 16
 // This runs again after every key, so the state may only change inside a handler.
 pub fn show(edit app: App) {
   keys.handle(edit app)
-  ui.with_size((_, rows) => {
+  ui.with_size((columns, rows) => {
     found = flags.find(app.map)
     title_line(app, found)
     if app.shown_report is some(lines) {
-      ui.panel("Differences", () => ui.scroll_list("report", lines.size, at => ui.label(lines[at])))
+      report_panel(lines, app.report_column)
     } else {
       if rows >= rows_for_extras {
         // The table takes what it needs, up to about half of the screen.
         table_panel(app, height: :fixed(min(app.map.pedal.size() + 3, rows * 3 / 5 - 2)))
         response_panel(app)
-        flag_list(app, found, rows / 10)
+        flag_list(app, found, columns, rows / 10)
       } else {
         table_panel(app, height: :fill)
       }
 
-      ui.label(if app.probe is some(at) { probe_text(app, at) } else { selection_text(app) })
+      ui.text(if app.probe is some(at) { probe_text(app, at) } else { selection_text(app) })
     }
 
     prompt_line(edit app)
@@ -56,6 +56,14 @@ fn title_line(app: App, found: [Flag]) {
   })
 }
 
+// Wrapping would break up the report's columns, so it scrolls sideways.
+fn report_panel(lines: [Text], first_column: Size) {
+  ui.panel("Differences", () => ui.scroll_list("report", lines.size, at => ui.row(() => {
+    if first_column > 0 { ui.label("…") }
+    ui.label(lines[at], width: :fill, first_column: first_column)
+  })))
+}
+
 fn table_panel(app: App, height: ui.Length) {
   map = app.map
   title = "Pressure ({map.pressure.unit}) by pedal ↓ ({map.pedal.scale.unit})"
@@ -71,15 +79,19 @@ fn response_panel(app: App) {
   })
 }
 
-fn flag_list(app: App, found: [Flag], rows: Size) {
+fn flag_text(app: App, flag: Flag) -> Text {
+  "{grid.flag_mark(flag.kind).0} {flag.describe(app.map)}"
+}
+
+// Fewer flags are listed if they have to wrap, to leave the chart its room.
+fn flag_list(app: App, found: [Flag], columns: Size, rows: Size) {
+  if found.is_empty() { return }
   current = app.flag_at_cursor(found)
-  (first, end) = grid.window(found.size, rows, current else 0)
+  rows_each = tui.display_width(flag_text(app, found[current else 0])).ceil_div(max(columns, 1))
+  (first, end) = grid.window(found.size, rows / rows_each, current else 0)
   for index in first..end {
-    (mark, color) = grid.flag_mark(found[index].kind)
-    ui.label("{mark} {found[index].describe(app.map)}", style: Style {
-      color,
-      reverse: index == current,
-    })
+    color = grid.flag_mark(found[index].kind).1
+    ui.text(flag_text(app, found[index]), style: Style { color, reverse: index == current })
   }
 }
 

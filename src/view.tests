@@ -267,6 +267,20 @@ test "the probe's answer isn't cut off when the steps are fine" {
   expect prose(bench.press("p70 150\r")).contains("137.8125000000 bar (#141120)")
 }
 
+test "a wide report scrolls sideways and back, and opens at its left edge" {
+  var bench = Bench.new(finely_stepped())
+  start = bench.press(">d")
+  expect bench.press(right.repeat(50)).contains("│…") and bench.press("").contains("+1")
+  expect bench.press(each(left.repeat(50), "dd")) == start
+}
+
+test "flags that wrap leave room for the chart, even below a tall table" {
+  var bench = Bench.new(finely_stepped())
+  for pedal in 1..=9 { _ = bench.press("i{pedal}\r") }
+  screen = bench.press("{page_down}5\r")
+  expect screen.contains("▼ Reversal") and screen.contains("●")
+}
+
 type UsualStep = Step where it <= 100
 type Highest = Stored where it >= 4
 
