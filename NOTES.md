@@ -5,6 +5,9 @@
 - **Who chooses the steps and ranges?** The table's file gives them, and they can't be changed in the editor.
 - **How does the controller interpolate and round?** Taken to be bilinear on the stored integers, rounded once to the nearest step, with a tie going up. A controller that truncates, or rounds after each axis, can differ from the probe by a step.
 - **What is a steep jump?** Taken to be a slope between neighboring cells, up or down, above a limit that the file gives for each axis. It's a warning, and only a reversal blocks a review.
+- **Should the review mark survive an edit of the file by hand?** It does, unless the edit breaks a rule. Change a cell in a reviewed table.json, and it opens as REVIEWED with a warning that the report is out of date. `s` then writes a report that calls it reviewed. The mark could instead hold a digest of the values, and come off when they change.
+- **May a save replace a report.txt that the editor didn't write?** It does, without asking, since the folder is taken to be the editor's own. It could ask, as it does for table.json.
+- **Should the editor mention an `unsaved-N.json` when it opens?** It doesn't. It names the file as it exits, which nobody sees if the terminal was lost.
 
 ## Rules that must always hold
 1. Whatever I enter is stored as the nearest integer step, and every check looks at those integers.
@@ -18,7 +21,7 @@
 ## Other rules
 - An amount is rounded before its range is checked, and a tie goes up. It may have an exponent, as in `1e2`. One that needs more than ten places, or is beyond about 922 million, is refused, though a `#` integer reaches the whole range.
 - Equal pressure at two pedal points isn't a reversal. Pressure may fall as speed rises.
-- An edit that changes a stored integer or adds a point takes the review mark off, and undo puts it back. The mark isn't a signature: it survives an edit of the file by hand, unless that breaks a rule.
+- An edit that changes a stored integer or adds a point takes the review mark off, and undo puts it back.
 - A file that breaks a rule isn't opened, and nor is one with an unknown field. That includes a review mark on a table with a reversal.
 - Smoothing moves each cell halfway to the straight line between its two neighbors, as they were before. It reads neighbors outside the block, and never moves the first or last cell along that axis.
 - A new point's cells are interpolated. Beyond the end of an axis, they repeat the nearest cells. Points can't be moved or removed, except by undo.

@@ -52,16 +52,18 @@ Apart from those three keys, these proofs begin at the command that a key calls,
 **Files and the report**
 - A table that's read has just the values and the review mark that are in its JSON.
 - The lists behind the report have each new or changed cell, inserted or removed point and changed jump limit once, and nothing else. If they're empty, the table differs from the baseline in its review mark at most.
-- A save takes the folder's lock, removes the old report, writes the current table, and then writes that table's report. No step begins unless the last has succeeded, and the save only counts once they all have.
-- The only other write keeps unsaved changes in a new file, and can't replace one.
+- A save removes the old report, writes the current table, and then writes that table's report. No step begins unless the last has succeeded, and the save only counts once they all have.
+- The only other write makes a new file, and can't replace one.
 
-These proofs don't say what text is written for a table or its report, or what a crash leaves on the disk.
+These proofs don't say what text is written for a table or its report, what goes in that new file, or what a crash leaves on the disk. Nor do they keep two editors from replacing each other's work.
 
 ## What's only tested
 - Which command each of the other keys calls, typing into the prompt, moving the cursor and the probe, and all that's drawn. Generated sessions on generated tables are compared with a plain model after each action.
 - The saved table's text, by reading it back, and that a sound file is opened.
 - The report's text. A test rebuilds generated tables from their reports, and checks each column of the cells and both counts of differences. Its flags, digests and review line are tested on examples.
-- Saving, with simulated crashes, power cuts, failing disks and a second editor. So are noticing a stale report, and keeping changes after an interruption.
+- That the screen's numbers can be read whole at 80 by 24, with generated ranges and steps of up to 100.
+- Saving, with simulated crashes, power cuts and failing disks, and that two editors take turns and ask before one replaces the other's table.
+- Noticing a stale report, and keeping unsaved changes after an interruption, even on a frozen terminal.
 
 ## What's checked at run time
 - The runtime lets the program read only the baseline and the folder, and write only inside the folder, even through a link. The editor checks that the baseline is outside the folder before it starts. Together, those keep a save from touching the baseline.
