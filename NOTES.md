@@ -1,13 +1,7 @@
 # Notes
 
 ## Open questions about the spec
-- **What is the baseline?** Taken to be a file that the engineer names, and that the editor never writes. So a report covers all the work since that baseline, however many sessions it took.
-- **Who chooses the steps and ranges?** The table's file gives them, and they can't be changed in the editor.
-- **How does the controller interpolate and round?** Taken to be bilinear on the stored integers, rounded once to the nearest step, with a tie going up. A controller that truncates, or rounds after each axis, can differ from the probe by a step.
-- **What is a steep jump?** Taken to be a slope between neighboring cells, up or down, above a limit that the file gives for each axis. It's a warning, and only a reversal blocks a review.
 - **Should the review mark survive an edit of the file by hand?** It does, unless the edit breaks a rule. Change a cell in a reviewed table.json, and it opens as REVIEWED with a warning that the report is out of date. `s` then writes a report that calls it reviewed. The mark could instead hold a digest of the values, and come off when they change.
-- **May a save replace a report.txt that the editor didn't write?** It does, without asking, since the folder is taken to be the editor's own. It could ask, as it does for table.json.
-- **Should the editor mention an `unsaved-N.json` when it opens?** It doesn't. It names the file as it exits, which nobody sees if the terminal was lost.
 
 ## Rules that must always hold
 1. Whatever I enter is stored as the nearest integer step, and every check looks at those integers.
@@ -17,8 +11,14 @@
 5. Every place where more pedal gives less braking is flagged, and such a table is never marked as reviewed.
 6. The report shows every difference from the baseline, and never describes another table than the one saved beside it.
 7. Saving never damages the baseline, or the table that I saved before.
+8. A save never replaces someone else's table or report.txt without my yes to that file.
+9. I'm told of rescued work whenever I open its folder.
 
 ## Other rules
+- The baseline is a separate file that the engineer names, and that's only read. So a report covers all the work since that baseline, however many sessions it took.
+- The steps and ranges come from the table's file, and can't be changed in the editor.
+- Interpolation is bilinear on the stored integers, and is rounded once to the nearest step, with a tie going up.
+- A steep jump is a slope between neighboring cells, up or down, above the limit that the file gives for that axis. It only warns, and doesn't block a review.
 - An amount is rounded before its range is checked, and a tie goes up. It may have an exponent, as in `1e2`. One that needs more than ten places, or is beyond about 922 million, is refused, though a `#` integer reaches the whole range.
 - Equal pressure at two pedal points isn't a reversal. Pressure may fall as speed rises.
 - An edit that changes a stored integer or adds a point takes the review mark off, and undo puts it back.
@@ -30,5 +30,8 @@
 - The table and the baseline must have the same units, steps and ranges, and the baseline must be outside the folder.
 - A save that fails partway can leave the folder without a report. The editor says so when it next opens, and `s` writes it again.
 - If table.json has changed since this editor read it, saving asks before replacing it.
-- `q` asks before it loses changes. After Ctrl-C, SIGTERM, SIGINT, SIGHUP, SIGQUIT or a lost terminal, they go to a new `unsaved-N.json` in the folder, or are printed if that fails. The four signals keep them even while the terminal is frozen. Any other that ends the editor, such as SIGKILL, loses them. To carry on from that file, rename it to table.json.
+- Saving also asks before replacing a report.txt that isn't the editor's own, which it is just when its first line is `Brake calibration report`.
+- Neither file is touched until each question has had a `y`. A yes covers only the file that it was asked about, for that one save. `n` or Esc leaves both files as they were, and the changes unsaved.
+- `q` asks before it loses changes. After Ctrl-C, SIGTERM, SIGINT, SIGHUP, SIGQUIT or a lost terminal, they go to a new `unsaved-N.json` in the folder, or are printed if that fails. The four signals keep them even while the terminal is frozen. Any other that ends the editor, such as SIGKILL, loses them.
+- If the folder has files named `unsaved-N.json`, where N is digits, the opening screen says how many, names the one with the highest number, and says to rename it to table.json to carry on from it. The editor never loads, changes or removes them.
 - The exit code is 0 after `q`, 130 after Ctrl-C, 1 if the files or the terminal can't be used, and 2 for wrong arguments.
