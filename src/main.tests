@@ -183,3 +183,38 @@ test "changes that can't be kept are printed" with scenarios {
     expect screen(editor).contains("[3000, 3080,")  // It didn't vanish with the editor's screen.
   })
 }
+
+fn contents_of(file: Str) -> Text { read_file(file) else panic("{file} is missing") }
+
+// Types the keys, and then quits, which mustn't need a question.
+fn finish(editor: HostProcess, keys: Str = "") {
+  editor.type_text("{keys}q")
+  expect editor.wait_for_exit(5s) == 0
+}
+
+// Reviews the example and saves it, and returns what's in table.json.
+fn save_reviewed() -> Text {
+  finish(start_editor(), "rs")
+  contents_of("work/table.json")
+}
+
+test "a cell that's changed by hand needs a new review" with scenarios {
+  with_example(() => {
+    write_file("work/table.json", save_reviewed().replace("[3000,", "[2200,"))
+    editor = start_editor()
+    expect screen(editor).contains("0 reversals, 1 steep jump  not reviewed")
+    expect screen(editor).contains("table.json's review mark was dropped: its seal doesn't match")
+
+    press(editor, "s", "Saved table.json")
+    saved = contents_of("work/report.txt")
+    expect saved.contains("The table is not reviewed, and the baseline is not reviewed.")
+    expect saved.contains("Cells that differ: 1\n") and saved.contains("110.00  -40.00")
+
+    finish(editor, "rs")
+    reopened = screen(start_editor())
+    expect reopened.contains("REVIEWED") and has_no_warning(reopened)
+  })
+}
+
+// A warning would take the place of the keys.
+fn has_no_warning(shown: Str) -> Bool { shown.contains("q quit") }
