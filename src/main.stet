@@ -10,6 +10,7 @@ import tasks
 import terminal
 import extra/term_ui as ui
 import ./app { App }
+import ./calibration { Calibration }
 import ./keys
 import ./stoppable_screen { StoppableScreen }
 import ./table_file
@@ -27,6 +28,9 @@ claim never uses App.toggle_review except [keys.handle]
 claim never uses App.undo except [keys.handle]
 claim never uses App.redo except [keys.handle]
 claim never uses App.new except [State.new]
+
+// The only other way to a review mark is to read one from a file.
+claim never uses Calibration.mark_reviewed except [App.toggle_review, table_file.decode]
 
 // Nothing else changes a file, so the claims of these two cover all that's written.
 claim never uses files except [files.read, Workspace.save, Workspace.rescue]
