@@ -1,7 +1,7 @@
 # Notes
 
 ## Open questions about the spec
-- **Should the review mark survive an edit of the file by hand?** It does, unless the edit breaks a rule. Change a cell in a reviewed table.json, and it opens as REVIEWED with a warning that the report is out of date. `s` then writes a report that calls it reviewed. The mark could instead hold a digest of the values, and come off when they change.
+None.
 
 ## Rules that must always hold
 1. Whatever I enter is stored as the nearest integer step, and every check looks at those integers.
@@ -13,6 +13,7 @@
 7. Saving never damages the baseline, or the table that I saved before.
 8. A save never replaces someone else's table or report.txt without my yes to that file.
 9. I'm told of rescued work whenever I open its folder.
+10. A table is shown, saved or reported as reviewed only with exactly the values that it had when it was marked.
 
 ## Other rules
 - The baseline is a separate file that the engineer names, and that's only read. So a report covers all the work since that baseline, however many sessions it took.
@@ -22,7 +23,8 @@
 - An amount is rounded before its range is checked, and a tie goes up. It may have an exponent, as in `1e2`. One that needs more than ten places, or is beyond about 922 million, is refused, though a `#` integer reaches the whole range.
 - Equal pressure at two pedal points isn't a reversal. Pressure may fall as speed rises.
 - An edit that changes a stored integer or adds a point takes the review mark off, and undo puts it back.
-- A file that breaks a rule isn't opened, and nor is one with an unknown field. That includes a review mark on a table with a reversal.
+- A file's mark counts only if `reviewed` is true and its `review_seal` matches, in the baseline too. A marked file whose seal is missing or doesn't match opens with all its values as not reviewed, even with a reversal. The opening screen says which file it was, and why. Opening writes nothing.
+- A file that breaks a rule isn't opened, and nor is one with an unknown field. That includes a mark that counts on a table with a reversal.
 - Smoothing moves each cell halfway to the straight line between its two neighbors, as they were before. It reads neighbors outside the block, and never moves the first or last cell along that axis.
 - A new point's cells are interpolated. Beyond the end of an axis, they repeat the nearest cells. Points can't be moved or removed, except by undo.
 - An axis has at least two points. The probe refuses a position beyond them.

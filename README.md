@@ -29,6 +29,7 @@ For your own controller, copy [examples/baseline.json](examples/baseline.json) a
 - A scale gives the `unit`, the amount of one `step` (with up to ten places), and the `min` and `max` that can be stored (in up to 32 bits, signed or not). An amount is its integer times the step.
 - `cells` has a row for each pedal point, and a column for each speed point.
 - An axis's `jump_limit` lets pressure change by `rise` steps for each `run` steps along that axis. Anything steeper is flagged.
+- A reviewed table is saved with a `review_seal`, which is the SHA-256 of the file that the editor would write for the same values without the mark. So it covers the units, steps, ranges, axis points, jump limits and cells, but not spacing, the order of fields or how a number is spelled. If it's missing, as in files from before there were seals, or doesn't match, the table opens as not reviewed and the editor says why. **The seal guards against accidents, not forgery,** since anyone can work one out.
 
 ## What's proved
 **The table**
@@ -50,7 +51,7 @@ For your own controller, copy [examples/baseline.json](examples/baseline.json) a
 Apart from those three keys, these proofs begin at the command that a key calls, or at the text in the prompt. They end at the editor's state, before it's drawn.
 
 **Files and the report**
-- A table that's read has just the values and the review mark that are in its JSON.
+- A table that's read has just the values that are in its JSON. It's reviewed just if the JSON says so and has the seal of those values. That every change of a value changes the seal is only tested.
 - The lists behind the report have each new or changed cell, inserted or removed point and changed jump limit once, and nothing else. If they're empty, the table differs from the baseline in its review mark at most.
 - A save removes the old report, writes the current table, and then writes that table's report. No step begins unless the last has succeeded, and the save only counts once they all have.
 - The only other write makes a new file, and can't replace one.

@@ -12,6 +12,7 @@ import extra/term_ui as ui
 import ./app { App }
 import ./calibration { Calibration }
 import ./keys
+import ./opening
 import ./stoppable_screen { StoppableScreen }
 import ./table_file
 import ./view
@@ -41,12 +42,10 @@ const time_to_stop = 60s
 type State { app: App, workspace: Workspace, rescue_failure: io.Error? = none }
 
 fn State.new(take opened: Opened) -> State {
+  warnings = opening.warnings(opened)
   var app = App.new(opened.baseline, opened.map)
-  if opened.is_report_stale {
-    app.saved = none
-    app.set_notice(:warning("report.txt is missing or out of date. Press s to write it."))
-  }
-
+  if opened.is_report_stale { app.saved = none }
+  if not warnings.is_empty() { app.set_notice(:warning(warnings.join("\n"))) }
   State { app, workspace: opened.workspace }
 }
 

@@ -1,4 +1,5 @@
 // These tests run the real main on a simulated machine.
+import json
 import extra/tui
 import server/scenarios {
   CommandResult, HostProcess, becomes_true, read_file, run_command, start_command, write_file,
@@ -73,7 +74,7 @@ test "it says why it can't start" with scenarios {
 }
 
 // The stored integer at no pedal and no speed, in a saved table.
-fn first_cell(file: Str) -> Int? { table_file.decode(try read_file(file)).cells[0][0] }
+fn first_cell(file: Str) -> Int? { table_file.decode(try read_file(file)).map.cells[0][0] }
 
 test "s saves the table and the report, and the next run carries on" with scenarios {
   with_example(() => {
@@ -218,3 +219,63 @@ test "a cell that's changed by hand needs a new review" with scenarios {
 
 // A warning would take the place of the keys.
 fn has_no_warning(shown: Str) -> Bool { shown.contains("q quit") }
+
+test "a changed point or limit, or a lost seal, needs a new review too" with scenarios {
+  with_example(() => {
+    reviewed = save_reviewed()
+    (edited, why) = each(
+      (reviewed.replace(" 450,", " 460,"), "doesn't match its values"),
+      (reviewed.replace(`"rise": 70`, `"rise": 700`), "doesn't match its values"),
+      (reviewed.cut_text(",\n  \"review_seal\"").0 + "}", "is missing"),
+    )
+    write_file("work/table.json", edited)
+    shown = screen(start_editor())
+    expect shown.contains("not reviewed")
+    expect shown.contains("table.json's review mark was dropped: its seal {why}.")
+  })
+}
+
+test "a reversal that's made by hand opens, to be mended" with scenarios {
+  with_example(() => {
+    write_file("work/table.json", save_reviewed().replace("[3000,", "[2000,"))
+    editor = start_editor()
+    expect screen(editor).contains("1 reversal,") and screen(editor).contains("not reviewed")
+    press(editor, "r", "Refused: pressure falls")
+  })
+}
+
+test "a file that's only laid out differently is still reviewed" with scenarios {
+  with_example(() => {
+    rewritten = json.sort_keys(save_reviewed()) else panic("it isn't JSON")
+    expect rewritten.starts_with(`{"cells":`) and rewritten.contains("0.05")
+    write_file("work/table.json", rewritten.replace("0.05", "0.050"))
+    shown = screen(start_editor())
+    expect shown.contains("REVIEWED") and not shown.contains("dropped")
+  })
+}
+
+test "a mark that's taken off by hand isn't called dropped" with scenarios {
+  with_example(() => {
+    write_file("work/table.json", save_reviewed().replace("true", "false"))
+    shown = screen(start_editor())
+    expect shown.contains("not reviewed") and not shown.contains("dropped")
+  })
+}
+
+test "the baseline's mark needs its seal too" with scenarios {
+  with_example(() => {
+    reviewed = save_reviewed()
+    write_file("base.json", reviewed)
+    press(start_command("base.json empty", has_terminal: true), "", "REVIEWED")
+
+    edited = reviewed.replace("0.05", "0.1")
+    write_file("base.json", edited)
+    editor = start_command("base.json empty", has_terminal: true)
+    press(editor, "", "The baseline's review mark was dropped: its seal doesn't match its values.")
+    expect screen(editor).contains("not reviewed") and not screen(editor).contains("table.json")
+    finish(editor, "s")
+    expect contents_of("empty/report.txt")
+      .contains("The table is not reviewed, and the baseline is not reviewed.")
+    expect contents_of("base.json") == edited
+  })
+}

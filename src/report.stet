@@ -1,6 +1,4 @@
 // The report of a table's differences from its baseline.
-import codec
-import sha256
 import unicode
 import ./axis { Axis, JumpLimit }
 import ./block { Cell }
@@ -9,16 +7,15 @@ import ./differences
 import ./flags
 import ./response { Position }
 import ./scale { Scale }
-import ./table_file
+import ./table_file { DroppedMark, digest_of }
 
 // The digest is that of the baseline's file, so that a reader can tell which version was used.
-pub data Baseline { map: Calibration, digest: Text }
+pub data Baseline { map: Calibration, digest: Text, dropped_mark: DroppedMark? = none }
 
 pub fn Baseline.decode(contents: [u8]) -> Baseline {
-  Baseline { map: table_file.decode(contents), digest: digest_of(contents) }
+  file = table_file.decode(contents)
+  Baseline { map: file.map, digest: digest_of(contents), dropped_mark: file.dropped_mark }
 }
-
-fn digest_of(contents: [u8]) -> Text { codec.hex(sha256.sha256(contents)) }
 
 pub fn text(baseline: Baseline, map: Calibration) -> Text {
   require differences.is_comparable(baseline.map, map)

@@ -71,9 +71,10 @@ test "it lists every kind of flag, and says that a review was lost" {
 
 test "it lists what was changed outside the editor" {
   baseline = insertion.add_speed_point(samples.small(), 200)
-  by_hand =
-    table_file.encode(samples.small()).replace(`"rise": 5`, `"rise": 50`).replace("false", "true")
-  report = body(baseline, table_file.decode(by_hand))
+  by_hand = table_file.encode(samples.small()).replace(`"rise": 5`, `"rise": 50`)
+  var map = table_file.decode(by_hand).map
+  map.mark_reviewed()
+  report = body(baseline, map)
   expect report.contains("The table is reviewed, and the baseline is not reviewed.")
   expect report.contains("Removed the speed point 100.0 km/h (#200)")
   expect report.contains("pedal jump limit from 0.25 bar per 0.1 mm to 2.50 bar per 0.1 mm")

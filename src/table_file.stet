@@ -1,5 +1,7 @@
 // The JSON that a table is kept in.
+import codec
 import json { Json }
+import sha256
 import ./axis { Axis, JumpLimit }
 import ./calibration { Calibration }
 import ./scale { Scale, Stored }
@@ -12,9 +14,15 @@ data SavedTable {
   pressure: Scale,
   cells: List<List<Stored>>,
   reviewed: Bool = false,
+  review_seal: Text? = none,
 }
 
 SavedTable is Json { is_saved = true }
+
+// Why a file's review mark doesn't count.
+pub type DroppedMark = no_seal | wrong_seal
+
+pub data Decoded { map: Calibration, dropped_mark: DroppedMark? = none }
 
 pub data Invalid { reason: Text }
 
@@ -26,14 +34,19 @@ spec fn SavedAxis.describes(self, axis: Axis) -> Bool {
   @scale == axis.scale and @points == axis.points and @jump_limit == axis.jump_limit
 }
 
-pub fn decode(contents: [u8]) -> Calibration {
-  // Opening a file changes no value, and adds no review mark.
+pub fn decode(contents: [u8]) -> Decoded {
+  // Opening a file changes no value.
   claim if succeeds and json.decode_strict<SavedTable>(contents) returns file {
-    file.pedal.describes(result.pedal)
-      and file.speed.describes(result.speed)
-      and file.pressure == result.pressure
-      and file.cells == result.cells
-      and file.reviewed == result.is_reviewed
+    file.pedal.describes(result.map.pedal)
+      and file.speed.describes(result.map.speed)
+      and file.pressure == result.map.pressure
+      and file.cells == result.map.cells
+  }
+
+  // A mark counts just if it was sealed with these values, and is never dropped without a reason.
+  claim if succeeds and json.decode_strict<SavedTable>(contents) returns file {
+    result.map.is_reviewed == (file.reviewed and file.review_seal == seal_of(result.map))
+      and (result.dropped_mark is not none) == (file.reviewed and not result.map.is_reviewed)
   }
 
   saved = json.decode_strict<SavedTable>(contents) catch e {
@@ -46,11 +59,11 @@ pub fn decode(contents: [u8]) -> Calibration {
     fail Invalid { reason: "cells: {e}" }
   }
 
-  if saved.reviewed {
-    map.mark_reviewed() catch e { fail Invalid { reason: "reviewed: {e}" } }
-  }
-
-  map
+  if not saved.reviewed { return Decoded { map } }
+  seal = saved.review_seal else return Decoded { map, dropped_mark: :no_seal }
+  if seal != seal_of(map) { return Decoded { map, dropped_mark: :wrong_seal } }
+  map.mark_reviewed() catch e { fail Invalid { reason: "reviewed: {e}" } }
+  Decoded { map }
 }
 
 fn decode_axis(name: Str, saved: SavedAxis) -> Axis {
@@ -59,8 +72,19 @@ fn decode_axis(name: Str, saved: SavedAxis) -> Axis {
   }
 }
 
-// The layout is written by hand, to keep each row on one line for people and for diffs.
 pub fn encode(map: Calibration) -> Text {
+  encode_with_seal(map, if map.is_reviewed { seal_of(map) } else { none })
+}
+
+// The digest of the file that these values would have if they weren't reviewed. So any change to
+// that file's layout would drop the mark of every table that has been saved.
+fn seal_of(map: Calibration) -> Text { digest_of(encode_with_seal(map, none)) }
+
+pub fn digest_of(contents: [u8]) -> Text { codec.hex(sha256.sha256(contents)) }
+
+// The layout is written by hand, to keep each row on one line for people and for diffs.
+fn encode_with_seal(map: Calibration, seal: Text?) -> Text {
+  review = if seal is some(digest) { "true,\n  \"review_seal\": \"{digest}\"" } else { "false" }
   width = max("{map.pressure.min}".size, "{map.pressure.max}".size)
   rows = map.cells.map(row => "    {encode_row(row, width)}").join(",\n")
   """
@@ -71,7 +95,7 @@ pub fn encode(map: Calibration) -> Text {
       "cells": [
     {rows}
       ],
-      "reviewed": {map.is_reviewed}
+      "reviewed": {review}
     }
 
     """

@@ -8,15 +8,15 @@ fn refusal(piece: Str, replacement: Str) -> Text {
   "accepted"
 }
 
-test "the example is written back as it was" { expect encode(decode(example)) == example }
+test "the example is written back as it was" { expect encode(decode(example).map) == example }
 
 test "a table reads back as it was written" (sketch: samples.Sketch, pressure: Scale) {
   map = sketch.build()
-  expect decode(encode(map)) == map
+  expect decode(encode(map)).map == map
 
   cells = map.cells.map(row => row.map(cell => if cell < 0 { pressure.min } else { pressure.max }))
   extreme = Calibration.new(map.pedal, map.speed, pressure, cells)
-  expect decode(encode(extreme)) == extreme
+  expect decode(encode(extreme)).map == extreme
 }
 
 test "a file that breaks a rule is refused, with the reason" {
@@ -40,14 +40,46 @@ test "a field that saving would lose is refused" {
 test "a damaged file is refused, or holds a table that can be saved" (at: u16, byte: u8) {
   var damaged = copy example
   damaged[Int(at) % example.size] = byte
-  map = decode(damaged) catch _ { return }
-  expect decode(encode(map)) == map
+  Decoded { map, .. } = decode(damaged) catch _ { return }
+  expect decode(encode(map)).map == map
+}
+
+// An unreviewed table's file, marked and sealed as README.md describes.
+fn sealed(file: [u8]) -> List<u8> {
+  file.replace("false", "true,\n  \"review_seal\": \"{digest_of(file)}\"")
 }
 
 test "the review mark is kept, but a file can't claim one for a table with a reversal" {
-  reviewed = example.replace("false", "true")
-  expect decode(reviewed).is_reviewed and encode(decode(reviewed)) == reviewed
-  expect decode(reviewed.replace("3200", "2439")) fails Invalid {
+  reviewed = sealed(example)
+  expect decode(reviewed).map.is_reviewed and encode(decode(reviewed).map) == reviewed
+  expect decode(sealed(example.replace("3200", "2439"))) fails Invalid {
     reason: "reviewed: pressure falls with more pedal at 80.0 mm, 200.0 km/h, so this can't be marked as reviewed",
   }
+}
+
+test "seals that have been saved still match" {
+  expect seal_of(decode(example).map)
+    == "4f94960b178757c9be503b7acf8a7700d91ae43282e4a6451ba61bade7426038"
+}
+
+test "a mark with no seal or the wrong one is dropped, even from a table with a reversal" {
+  plain = example.replace("3200", each("3200", "2439"))
+  (mark, why) = each(
+    ("true", DroppedMark.no_seal),
+    (`true, "review_seal": null`, DroppedMark.no_seal),
+    (`true, "review_seal": ""`, DroppedMark.wrong_seal),
+    (`true, "review_seal": "4f94960b"`, DroppedMark.wrong_seal),
+  )
+  expect decode(plain.replace("false", mark))
+    == Decoded { map: decode(plain).map, dropped_mark: why }
+}
+
+test "a seal alone isn't a mark" {
+  unmarked = sealed(example).replace(`"reviewed": true,`, each(`"reviewed": false,`, ""))
+  expect decode(unmarked) == decode(example)
+}
+
+test "the seal doesn't depend on how a value is spelled" {
+  (piece, replacement) = each(("0.05", "5e-2"), ("[0,", "[-0,"), (`"bar"`, `"\u0062ar"`))
+  expect decode(sealed(example).replace(piece, replacement)).map.is_reviewed
 }

@@ -3,7 +3,7 @@ import io
 import ./calibration { Calibration }
 import ./differences
 import ./report { Baseline }
-import ./table_file
+import ./table_file { Decoded, DroppedMark }
 
 const lock_wait = 5s
 
@@ -17,6 +17,8 @@ pub data Opened {
   workspace: Workspace,
   baseline: Baseline,
   map: Calibration,
+  // This is about table.json. The baseline has its own.
+  dropped_mark: DroppedMark? = none,
   is_report_stale: Bool,
 }
 
@@ -53,7 +55,7 @@ pub fn open(baseline_file: Path, folder: Path) -> Opened {
     return Opened { workspace, baseline, map: baseline.map, is_report_stale: false }
   }
 
-  map = table_file.decode(contents) catch e {
+  Decoded { map, dropped_mark } = table_file.decode(contents) catch e {
     fail CantOpen { reason: "{table_path.display()}: {e}" }
   }
 
@@ -66,7 +68,7 @@ pub fn open(baseline_file: Path, folder: Path) -> Opened {
   is_report_stale = contents != table_file.encode(map).bytes
     or read_if_there(report_in(folder)) != report.text(baseline, map).into_bytes()
   workspace = Workspace { folder, known_table: Frozen.of(contents) }
-  Opened { workspace, baseline, map, is_report_stale }
+  Opened { workspace, baseline, map, dropped_mark, is_report_stale }
 }
 
 // Keeps work that wasn't saved under a name that's free, and returns its path.
