@@ -23,6 +23,11 @@ The first argument is the baseline, which is only read. The second is a folder, 
 | `r` | Mark as reviewed, or take the mark off |
 | `s` `q` `?` | Save, quit, list the keys |
 
+## The folder
+`s` asks before it replaces a table.json that has changed since the editor read it, or a report.txt that isn't the editor's own. If both need asking about, neither is touched until you've said yes to both.
+
+A report.txt is the editor's own just when its first line is `Brake calibration report`. So **notes that you add below that line are replaced without a question.**
+
 ## The table's file
 For your own controller, copy [examples/baseline.json](examples/baseline.json) and change it. Every number in it is a stored integer, apart from `step`.
 

@@ -10,12 +10,14 @@ import ./insertion
 import ./report { Baseline }
 import ./response { Position }
 import ./scale { Amount, Scale, Stored }
+import ./workspace { SavedFile }
 
 pub type Question = pressure | factor | pedal_point | speed_point | probe_position
 pub data Prompt { question: Question, text: Text }
 
-pub type SaveRequest = careful | overwriting
-pub type Dialog = help | confirm_quit | confirm_overwrite
+// `agreed` has the files that the user has said yes to replacing, since they pressed s.
+pub data SaveRequest { agreed: List<SavedFile> = [] }
+pub type Dialog = help | confirm_quit | confirm_overwrite(SavedFile, SaveRequest)
 
 // The outcome of the last key.
 pub type Notice = done(Text) | refused(Text) | warning(Text)

@@ -1,6 +1,7 @@
 // The boxes that open over the table.
 import extra/term_ui as ui
-import ./app { App, Dialog }
+import ./app { App, Dialog, SaveRequest }
+import ./workspace { SavedFile }
 
 const key_guide: List<(Text, Text)> = [
   ("arrows", "move; Home, End, PgUp and PgDn go to the edges"),
@@ -33,11 +34,21 @@ pub fn show(edit app: App, dialog: Dialog) {
       ui.text("Your changes since the last save will be lost.")
       if is_confirmed(edit app, "quit") { ui.quit() }
     })
-    :confirm_overwrite => ui.dialog("overwrite", "Replace table.json?", gap: 1, () => {
-      ui.text("It has changed since this editor read it. Saving will lose those changes.")
-      if is_confirmed(edit app, "replace it") { app.save_request = :overwriting }
-    })
+    :confirm_overwrite(file, request) => {
+      (name, harm) = overwrite_question(file)
+      ui.dialog(name, "Replace {name}?", gap: 1, () => {
+        ui.text(harm)
+        if is_confirmed(edit app, "replace it") {
+          app.save_request = SaveRequest { agreed: request.agreed + [file] }
+        }
+      })
+    }
   }
+}
+
+table overwrite_question(file: SavedFile) -> (Str, Str) {
+  :table_json => ("table.json", "It has changed since this editor read it. Saving will lose those changes.")
+  :report_txt => ("report.txt", "It isn't one of this editor's reports. Saving will lose it.")
 }
 
 fn is_confirmed(edit app: App, action: Str) -> Bool {

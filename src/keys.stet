@@ -1,7 +1,7 @@
 // What each key does.
 import extra/term_ui as ui
 import extra/tui
-import ./app { App, Question }
+import ./app { App, Question, SaveRequest }
 
 const arrows: List<(tui.Key, Int, Int)> = [
   (:up, -1, 0),
@@ -48,7 +48,7 @@ pub fn handle(edit app: App) {
     if ui.is_pressed(:char('p'), help: "probe") { app.start_probe() }
   }
 
-  if ui.is_pressed(:char('s'), help: "save") { app.save_request = :careful }
+  if ui.is_pressed(:char('s'), help: "save") { app.save_request = SaveRequest {} }
   if ui.is_pressed(:char('?'), help: "keys") { app.dialog = :help }
   if ui.is_pressed(:char('q'), help: "quit") {
     if app.has_unsaved_changes() { app.dialog = :confirm_quit } else { ui.quit() }

@@ -16,7 +16,7 @@ import ./opening
 import ./stoppable_screen { StoppableScreen }
 import ./table_file
 import ./view
-import ./workspace { ChangedElsewhere, Opened, Workspace }
+import ./workspace { NeedsConsent, Opened, Workspace }
 
 // Edits a table of brake pressure against pedal travel and speed. It starts from FOLDER/table.json,
 // or from BASELINE if that isn't there yet. BASELINE is never changed.
@@ -50,11 +50,11 @@ fn State.new(take opened: Opened) -> State {
 }
 
 fn State.save_if_requested(edit self) {
-  claim before Workspace.save(_, baseline, map, overwrites) {
+  claim before Workspace.save(_, baseline, map, agreed) {
     baseline == old @app.baseline.value
       and map == old @app.map.value
       and old @app.save_request is some(request)
-      and overwrites == (request is :overwriting)
+      and agreed == request.agreed
   }
 
   // The table only counts as saved once both files are written.
@@ -66,9 +66,9 @@ fn State.save_if_requested(edit self) {
 
   // A save that fails may have been partly done.
   @app.saved = none
-  @workspace.save(@app.baseline, @app.map, overwrites: request is :overwriting) catch e {
+  @workspace.save(@app.baseline, @app.map, request.agreed) catch e {
     match e {
-      ChangedElsewhere(_) => @app.dialog = :confirm_overwrite
+      NeedsConsent(needed) => @app.dialog = :confirm_overwrite(needed.file, request)
       io.Error(reason) => @app.set_notice(:warning("Not saved: {reason}"))
     }
 

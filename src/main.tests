@@ -4,6 +4,7 @@ import extra/tui
 import server/scenarios {
   CommandResult, HostProcess, becomes_true, read_file, run_command, start_command, write_file,
 }
+import ./bench { down, escape }
 
 const example: [u8] = embed "../examples/baseline.json"
 
@@ -277,5 +278,55 @@ test "the baseline's mark needs its seal too" with scenarios {
     expect contents_of("empty/report.txt")
       .contains("The table is not reviewed, and the baseline is not reviewed.")
     expect contents_of("base.json") == edited
+  })
+}
+
+test "s asks before it replaces someone's notes in report.txt" with scenarios {
+  with_example(() => {
+    editor = start_editor()
+    write_file("work/report.txt", "Bench notes")
+    press(editor, "{down}2\rs", "Replace report.txt?")
+    press(editor, each("n", escape) + "q", "Quit without saving?")
+    expect read_file("work/report.txt") == "Bench notes" and read_file("work/table.json") is none
+
+    press(editor, "ns", "Replace report.txt?")
+    press(editor, "y", "Saved table.json")
+    expect table_file.decode(contents_of("work/table.json")).map.cells[1][0] == 40
+    expect contents_of("work/report.txt").starts_with("Brake calibration report\n")
+    finish(editor, "s")
+  })
+}
+
+test "a yes covers only the file that it was asked about, for that one save" with scenarios {
+  with_example(() => {
+    editor = start_editor()
+    press(editor, "s", "Saved table.json")
+    (mine, my_report) = (contents_of("work/table.json"), contents_of("work/report.txt"))
+    theirs = mine.replace("3000", "2990")
+    for _ in 0..2 {
+      write_file("work/table.json", theirs)
+      press(editor, "s", "Replace table.json?")
+      write_file("work/report.txt", "Bench notes")
+      press(editor, "y", "Replace report.txt?")
+      press(editor, "ns", "Replace table.json?")
+      expect read_file("work/table.json") == theirs
+        and read_file("work/report.txt") == "Bench notes"
+
+      press(editor, "y", "Replace report.txt?")
+      press(editor, "y", "Saved table.json")
+      expect read_file("work/table.json") == mine and read_file("work/report.txt") == my_report
+    }
+  })
+}
+
+test "a yes to report.txt doesn't cover a table that changes meanwhile" with scenarios {
+  with_example(() => {
+    write_file("work/report.txt", "Bench notes")
+    editor = start_editor()
+    press(editor, ">s", "Replace report.txt?")
+    write_file("work/table.json", example)
+    press(editor, "y", "Replace table.json?")
+    expect first_cell("work/table.json") == 0 and read_file("work/report.txt") == "Bench notes"
+    press(editor, "y", "Saved table.json")
   })
 }

@@ -17,6 +17,18 @@ pub fn Baseline.decode(contents: [u8]) -> Baseline {
   Baseline { map: file.map, digest: digest_of(contents), dropped_mark: file.dropped_mark }
 }
 
+const first_line = "Brake calibration report"
+
+// How much of a file `is_own` needs, which includes the end of the line.
+pub const start_size = first_line.size + 2
+
+// Says whether a file that starts with these bytes is one of the editor's reports.
+pub fn is_own(start: [u8]) -> Bool {
+  start == first_line
+    or start.starts_with("{first_line}\n")
+    or start.starts_with("{first_line}\r\n")
+}
+
 pub fn text(baseline: Baseline, map: Calibration) -> Text {
   require differences.is_comparable(baseline.map, map)
 
@@ -25,7 +37,7 @@ pub fn text(baseline: Baseline, map: Calibration) -> Text {
   axes = axis_lines("pedal", baseline.map.pedal, map.pedal, map.pressure)
     + axis_lines("speed", baseline.map.speed, map.speed, map.pressure)
   heading = """
-    Brake calibration report
+    {first_line}
 
     SHA-256 of the two files
       baseline  {baseline.digest}

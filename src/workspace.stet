@@ -23,11 +23,15 @@ pub data Opened {
 }
 
 pub data CantOpen { reason: Text }
-pub data ChangedElsewhere {}
 
 CantOpen is Shown {
   fn text(self) -> Text { @reason }
 }
+
+pub type SavedFile = table_json | report_txt
+
+// Saving would replace someone else's file, so nothing was touched.
+pub data NeedsConsent { file: SavedFile }
 
 fn table_in(folder: Path) -> Path { "{folder}/table.json" }
 fn report_in(folder: Path) -> Path { "{folder}/report.txt" }
@@ -93,8 +97,22 @@ pub fn Workspace.rescue(self, map: Calibration) -> Path {
   }
 }
 
-// Unless `overwrites` is true, this refuses to replace a table that someone else has put there.
-pub fn Workspace.save(edit self, baseline: Baseline, map: Calibration, overwrites: Bool = false) {
+// Whatever has no first line that can be read is someone else's too, such as a folder or a broken
+// link.
+fn is_foreign_report(path: Path) -> Bool {
+  file = io.open(path) catch io.Error { reason: :missing | :denied | :link, .. } {
+    return io.exists(path)
+  }
+
+  if file.stat().kind is not :file { return true }
+
+  var start = List.filled(report.start_size, u8(0))
+  size = file.read_at(0, edit start)
+  not report.is_own(start[..size])
+}
+
+// `agreed` has the files that may be replaced even if someone else has put them there.
+pub fn Workspace.save(edit self, baseline: Baseline, map: Calibration, agreed: [SavedFile]) {
   spec table_path = table_in(old @folder)
   spec report_path = report_in(old @folder)
   claim never uses files except [files.read, io.make_folders, io.lock, io.remove, io.save]
@@ -117,8 +135,14 @@ pub fn Workspace.save(edit self, baseline: Baseline, map: Calibration, overwrite
   (contents, report_text) = (table_file.encode(map).into_bytes(), report.text(baseline, map))
   io.make_folders(@folder)
   _lock = io.lock("{@folder}/", wait: lock_wait)
-  if not overwrites and read_if_there(table_in(@folder)) is some(found) {
-    if found != contents and @known_table?.value != found { fail ChangedElsewhere {} }
+  if not agreed.has(:table_json) and read_if_there(table_in(@folder)) is some(found) {
+    if found != contents and @known_table?.value != found {
+      fail NeedsConsent { file: :table_json }
+    }
+  }
+
+  if not agreed.has(:report_txt) and is_foreign_report(report_in(@folder)) {
+    fail NeedsConsent { file: :report_txt }
   }
 
   io.remove(report_in(@folder))

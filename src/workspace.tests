@@ -1,4 +1,5 @@
 import codec
+import file_details
 import sha256
 import sim
 import system { FakeDisk, FakeLog }
@@ -22,8 +23,8 @@ fn raised(steps: Int) -> Calibration {
   edits.apply(samples.small(), Block { top: 3, left: 2, bottom: 3, right: 2 }, :add(steps))
 }
 
-fn Opened.save(edit self, map: Calibration, overwrites: Bool = false) {
-  @workspace.save(@baseline, map, overwrites)
+fn Opened.save(edit self, map: Calibration, agreed: [SavedFile] = []) {
+  @workspace.save(@baseline, map, agreed)
 }
 
 fn save_new_session(map: Calibration) {
@@ -141,15 +142,75 @@ test "someone else's table is only replaced on request" {
   session.save(raised(1))
   session.save(raised(2))
   save_new_session(raised(3))
-  expect session.save(raised(4)) fails ChangedElsewhere {}
+  expect session.save(raised(4)) fails NeedsConsent { file: :table_json }
   expect reopen().map == raised(3) and not reopen().is_report_stale
 
-  session.save(raised(4), overwrites: true)
+  session.save(raised(4), agreed: [:table_json])
   expect reopen().map == raised(4)
 }
 
+test "a report is replaced without a question just if its first line is the editor's" {
+  (contents, is_own) = each(
+    ("Brake calibration report", true),
+    ("Brake calibration report\nBench notes", true),
+    ("Brake calibration report\r\nBench notes", true),
+    ("", false),
+    ("Brake calibration repor", false),
+    ("Brake calibration report \n", false),
+    ("Brake calibration report for bench 3\n", false),
+    ("brake calibration report\n", false),
+    ("\nBrake calibration report\n", false),
+  )
+  Fs.files["work/report.txt"] = copy contents.bytes
+  if is_own {
+    save_new_session(raised(1))
+    expect not reopen().is_report_stale
+  } else {
+    expect save_new_session(raised(1)) fails NeedsConsent { file: :report_txt }
+    expect io.read_text("work/report.txt") == contents and not io.exists("work/table.json")
+  }
+}
+
+test "a report.txt that isn't text, or isn't a file, is someone else's" {
+  var session = reopen()
+  io.make_folders("work")
+  match each("bytes", "folder", "broken link") {
+    "bytes" => io.save("work/report.txt", [0xff, 0xfe, 0])
+    "folder" => io.make_folders("work/report.txt")
+    else => file_details.make_symlink("gone.txt", "work/report.txt")
+  }
+
+  expect session.save(raised(1)) fails NeedsConsent { file: :report_txt }
+  session.save(raised(1), agreed: [:report_txt])
+  expect not reopen().is_report_stale
+}
+
+test "nothing is touched until each file that's someone else's has been agreed to" {
+  var session = reopen()
+  if each(true, false) { session.save(raised(1)) }
+
+  var foreign = List<SavedFile>(), agreed = List<SavedFile>()
+  for file in SavedFile.all {
+    if each(true, false) { foreign.push(file) }
+    if each(true, false) { agreed.push(file) }
+  }
+
+  io.make_folders("work")
+  if foreign.has(:table_json) { io.save("work/table.json", table_file.encode(raised(3))) }
+  if foreign.has(:report_txt) { io.save("work/report.txt", "Bench notes") }
+
+  before = copy Fs.files
+  if foreign.first_where(file => not agreed.has(file)) is some(unasked) {
+    expect session.save(raised(2), agreed) fails NeedsConsent { file: unasked }
+    expect Fs.files == before
+  } else {
+    session.save(raised(2), agreed)
+    expect reopen().map == raised(2) and not reopen().is_report_stale
+  }
+}
+
 fn is_saved(take session: Opened, map: Calibration) -> Bool {
-  session.save(map) catch ChangedElsewhere(_) { return false }
+  session.save(map) catch NeedsConsent { file: :table_json } { return false }
   true
 }
 

@@ -11,7 +11,8 @@ fn main() {
   io.make_folders("work")
   var editor = Editor.start()
   file_details.make_symlink("../base.json", "work/report.txt")
-  editor.press(">s", "Saved table.json")
+  editor.press(">s", "Replace report.txt?")
+  editor.press("y", "Saved table.json")
 
   // Agreeing to replace the table skips the read that would notice the link.
   io.save("work/table.json", "someone else's")
