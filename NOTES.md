@@ -34,6 +34,7 @@ None.
 - If table.json has changed since this editor read it, saving asks before replacing it.
 - Saving also asks before replacing a report.txt that isn't the editor's own, which it is just when its first line is `Brake calibration report`. That line may end in LF or CR LF. An empty file, a folder, a broken link and a file that may not be read are all someone else's.
 - Neither file is touched until each question has had a `y`. A yes covers only the file that it was asked about, whatever that holds by then, and only for that one save. `n` or Esc leaves both files as they were, and the changes unsaved.
+- If another program puts a report.txt there while the table is being written, the save fails and says so, and the next `s` asks about it.
 - `q` asks before it loses changes. After Ctrl-C, SIGTERM, SIGINT, SIGHUP, SIGQUIT or a lost terminal, they go to a new `unsaved-N.json` in the folder, or are printed if that fails. The four signals keep them even while the terminal is frozen. Any other that ends the editor, such as SIGKILL, loses them.
 - If the folder has files named `unsaved-N.json`, where N is digits, the opening screen says how many, names the one with the highest number, and says to rename it to table.json to carry on from it. The editor never loads, changes or removes them.
 - The exit code is 0 after `q`, 130 after Ctrl-C, 1 if the files or the terminal can't be used, and 2 for wrong arguments.

@@ -115,21 +115,29 @@ fn is_foreign_report(path: Path) -> Bool {
 pub fn Workspace.save(edit self, baseline: Baseline, map: Calibration, agreed: [SavedFile]) {
   spec table_path = table_in(old @folder)
   spec report_path = report_in(old @folder)
-  claim never uses files except [files.read, io.make_folders, io.lock, io.remove, io.save]
+  claim never uses files except [
+    files.read,
+    io.make_folders,
+    io.lock,
+    io.remove,
+    io.save,
+    io.save_new,
+  ]
   claim before io.remove(path, _) { path.bytes == report_path.bytes and io.lock returned _ }
 
   // Two files can't be replaced at once. In this order, a crash can leave no report, but never one
   // about another table.
   claim before io.save(path, data, _) {
-    if io.save.calls.size == 0 {
-      io.remove returned _ and path.bytes == table_path.bytes and data == table_file.encode(map)
-    } else {
-      io.save returned _ and path.bytes == report_path.bytes and data == report.text(baseline, map)
-    }
+    io.remove returned _ and path.bytes == table_path.bytes and data == table_file.encode(map)
   }
 
+  claim before io.save_new(path, data, _) {
+    io.save returned _ and path.bytes == report_path.bytes and data == report.text(baseline, map)
+  }
+
+  claim io.remove.calls.size <= 1 and io.save.calls.size <= 1 and io.save_new.calls.size <= 1
   claim if succeeds {
-    io.save.calls.size == 2 and io.save never failed and io.remove.calls.size == 1
+    io.remove returned _ and io.save returned _ and io.save_new returned _
   }
 
   (contents, report_text) = (table_file.encode(map).into_bytes(), report.text(baseline, map))
@@ -148,5 +156,7 @@ pub fn Workspace.save(edit self, baseline: Baseline, map: Calibration, agreed: [
   io.remove(report_in(@folder))
   io.save(table_in(@folder), contents)
   @known_table = Frozen.of(contents)
-  io.save(report_in(@folder), report_text)
+
+  // Other programs don't take the lock, so one may have put a report.txt here meanwhile.
+  io.save_new(report_in(@folder), report_text, wait: lock_wait)
 }

@@ -209,6 +209,16 @@ test "nothing is touched until each file that's someone else's has been agreed t
   }
 }
 
+test "notes that arrive partway through a save aren't replaced" {
+  save_new_session(raised(1))
+  (was_saved, _) = tasks.all(try_second_save, () => {
+    while Fs.files.has("work/report.txt") { _ = tasks.sleep(0s) }
+    Fs.files["work/report.txt"] = copy "Bench notes".bytes
+  })
+
+  expect not was_saved and io.read_text("work/report.txt") == "Bench notes"
+}
+
 fn is_saved(take session: Opened, map: Calibration) -> Bool {
   session.save(map) catch NeedsConsent { file: :table_json } { return false }
   true
