@@ -330,3 +330,75 @@ test "a yes to report.txt doesn't cover a table that changes meanwhile" with sce
     press(editor, "y", "Saved table.json")
   })
 }
+
+test "rescued work is mentioned at each start, until it's renamed" with scenarios {
+  with_example(() => {
+    lost = start_editor()
+    press(lost, "{down}2\r", "(#40)")
+    lost.signal(:hup)
+    expect lost.wait_for_exit(10s) == 129
+    rescued = contents_of("work/unsaved-1.json")
+
+    // The second time, there's a table.json too.
+    for _ in 0..2 {
+      editor = start_editor()
+      expect screen(editor).contains("1.50   30")
+      expect screen(editor).contains("The folder has 1 file of rescued work: unsaved-1.json.")
+      expect screen(editor).contains("To carry on from it, quit and rename it to table.json.")
+      finish(editor, "s")
+      expect read_file("work/unsaved-1.json") == rescued
+    }
+
+    write_file("work/table.json", rescued)
+    scenarios.remove_file("work/unsaved-1.json")
+    shown = screen(start_editor())
+    expect shown.contains("2.00   40*") and not shown.contains("rescued")
+  })
+}
+
+test "a dropped mark, a missing report and rescued work are all told of at once" with scenarios {
+  with_example(() => {
+    edited = save_reviewed().replace("[3000,", "[2200,")
+    write_file("work/table.json", edited)
+    scenarios.remove_file("work/report.txt")
+    for number in ["2", "10", "old"] { write_file("work/unsaved-{number}.json", example) }
+
+    shown = screen(start_editor())
+    expect shown.contains("table.json's review mark was dropped")
+    expect shown.contains("report.txt is missing")
+    expect shown.contains("2 files of rescued work. The highest is unsaved-10.json.")
+    expect read_file("work/table.json") == edited and read_file("work/report.txt") is none
+  })
+}
+
+// It's taller than the screen, and its flags and the line about its first cell all wrap.
+fn crowded_table(first: Int) -> Text {
+  scale = `{"unit": "km/h", "step": 99.0009765625, "min": 0, "max": 4000000000}`
+  points = List.filled_by(30, at => 3_000_000_000 + at)
+  axis = "\{\"scale\": {scale}, \"points\": {points}, \"jump_limit\": \{\"rise\": 0, \"run\": 1}}"
+  cells = List.filled_by(30, row => List.filled(30, first - row))
+  "\{\"pedal\": {axis}, \"speed\": {axis}, \"pressure\": {scale}, \"cells\": {cells}, \"reviewed\": true}"
+}
+
+test "all that's said on opening can be read at 80 by 24, however full the screen is"
+    with scenarios {
+  with_example(() => {
+    write_file("base.json", crowded_table(4_000_000_000))
+    write_file("work/table.json", crowded_table(3_000_000_000))
+    name = "unsaved-{"9".repeat(each(1, 20, 242))}.json"  // A name can have 255 bytes.
+    for file in [name, "unsaved-1.json"] { write_file("work/{file}", "") }
+
+    editor = start_command("base.json work", has_terminal: true)
+    press(editor, "", "not reviewed")
+    shown = screen(editor).words().list().join("")
+    for sentence in [
+      "The baseline's review mark was dropped: its seal is missing.",
+      "table.json's review mark was dropped: its seal is missing.",
+      "report.txt is missing or out of date. Press s to write it.",
+      "The folder has 2 files of rescued work. The highest is {name}.",
+      "To carry on from it, quit and rename it to table.json.",
+    ] {
+      expect shown.contains(sentence.replace(" ", ""))
+    }
+  })
+}

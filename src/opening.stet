@@ -16,6 +16,13 @@ pub fn warnings(opened: Opened) -> List<Text> {
     lines.push("report.txt is missing or out of date. Press s to write it.")
   }
 
+  if opened.rescued.last() is some(highest) {
+    count = opened.rescued.size.with_noun("file", "files")
+    which = if opened.rescued.size == 1 { ":" } else { ". The highest is" }
+    lines.push("The folder has {count} of rescued work{which} {highest}.")
+    lines.push("To carry on from it, quit and rename it to table.json.")
+  }
+
   lines
 }
 

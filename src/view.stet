@@ -23,9 +23,14 @@ pub fn show(edit app: App) {
       report_panel(lines, app.report_column)
     } else {
       if rows >= rows_for_extras {
-        // The table takes what it needs, up to about half of the screen.
-        table_panel(app, height: :fixed(min(app.map.pedal.size() + 3, rows * 3 / 5 - 2)))
-        response_panel(app)
+        // These share the rows that the text below leaves, so that none of that is cut off.
+        ui.with_size((_, room) => {
+          // The table takes what it needs, up to about half of the screen.
+          wanted = min(app.map.pedal.size() + 3, rows * 3 / 5 - 2)
+          table_panel(app, height: :fixed(min(wanted, room)))
+          response_panel(app)
+        })
+
         flag_list(app, found, columns, rows / 10)
       } else {
         table_panel(app, height: :fill)

@@ -20,6 +20,8 @@ pub data Opened {
   // This is about table.json. The baseline has its own.
   dropped_mark: DroppedMark? = none,
   is_report_stale: Bool,
+  // The names of the files of rescued work, from the lowest number to the highest.
+  rescued: List<Text>,
 }
 
 pub data CantOpen { reason: Text }
@@ -40,6 +42,29 @@ fn read_if_there(path: Path) -> List<u8>? {
   io.read(path) catch io.Error { reason: :missing, .. } { return none }
 }
 
+fn list_rescued(folder: Path) -> List<Text> {
+  entries = io.list(folder) catch io.Error { reason: :missing, .. } { return [] }
+
+  // A number may be too long for an Int, so they're compared by their lengths and then their
+  // digits.
+  var found = List<(Size, Text, Text)>()
+  for entry in entries {
+    if entry.stat.kind is not :folder and rescue_number(entry.name) is some(number) {
+      found.push((number.size, number, entry.name))
+    }
+  }
+
+  found.sorted().map(((_, _, name)) => name)
+}
+
+// Returns the N of unsaved-N.json, without leading zeros.
+fn rescue_number(name: Str) -> Str? {
+  rest = try name.strip_prefix("unsaved-")
+  digits = try rest.strip_suffix(".json")
+  if digits.is_empty() or not digits.bytes.all(byte => byte.is_digit()) { return none }
+  digits[digits.skip(0, "0")..]
+}
+
 // Carries on from the table in the folder, or else starts from the baseline. It writes nothing.
 pub fn open(baseline_file: Path, folder: Path) -> Opened {
   claim if succeeds { io.is_within(baseline_file, folder) returned false }
@@ -53,10 +78,11 @@ pub fn open(baseline_file: Path, folder: Path) -> Opened {
     fail CantOpen { reason: "{baseline_file.display()}: {e}" }
   }
 
+  rescued = list_rescued(folder)
   table_path = table_in(folder)
   contents = read_if_there(table_path) else {
     workspace = Workspace { folder, known_table: none }
-    return Opened { workspace, baseline, map: baseline.map, is_report_stale: false }
+    return Opened { workspace, baseline, map: baseline.map, is_report_stale: false, rescued }
   }
 
   Decoded { map, dropped_mark } = table_file.decode(contents) catch e {
@@ -72,7 +98,7 @@ pub fn open(baseline_file: Path, folder: Path) -> Opened {
   is_report_stale = contents != table_file.encode(map).bytes
     or read_if_there(report_in(folder)) != report.text(baseline, map).into_bytes()
   workspace = Workspace { folder, known_table: Frozen.of(contents) }
-  Opened { workspace, baseline, map, dropped_mark, is_report_stale }
+  Opened { workspace, baseline, map, dropped_mark, is_report_stale, rescued }
 }
 
 // Keeps work that wasn't saved under a name that's free, and returns its path.

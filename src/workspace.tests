@@ -137,6 +137,33 @@ test "it won't open what it couldn't save safely" {
   expect reopen() fails CantOpen { .. }
 }
 
+test "rescued work is listed by its number, however that's written" {
+  wanted = ["0", "2", "009", "10", "99999999999999999999"].map(number => "unsaved-{number}.json")
+  for name in wanted { Fs.files["work/{name}"] = [] }
+  for other in ["", "old", "-1", "+1", "1a", "1.5", "٣"] {
+    Fs.files["work/unsaved-{other}.json"] = []
+  }
+
+  for other in ["my-unsaved-1.json", "unsaved-1.json.bak", "unsaved-3.json/unsaved-4.json"] {
+    Fs.files["work/{other}"] = []
+  }
+
+  expect reopen().rescued == wanted
+}
+
+test "all that's rescued is found, and neither opening nor saving changes it" {
+  var names = List<Text>()
+  for steps in 1..=11 {
+    names.push(reopen().workspace.rescue(raised(steps)).display().trim_prefix("work/"))
+    if steps > 5 { save_new_session(raised(0)) }
+    expect reopen().rescued == names and reopen().map == raised(0)
+  }
+
+  for at, name in names {
+    expect io.read_text("work/{name}") == table_file.encode(raised(at + 1))
+  }
+}
+
 test "someone else's table is only replaced on request" {
   var session = reopen()
   session.save(raised(1))
