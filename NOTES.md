@@ -1,7 +1,8 @@
 # Notes
 
 ## Open questions about the spec
-None.
+- **Should a stored integer that's spelled `3000.0` or `3e3` open?** The seal ignores spelling, but such a file is refused with its reason, whether or not it's marked.
+- **Should the highest `unsaved-N.json` always be the newest?** A rescue takes the first free number. So once unsaved-1.json is renamed and unsaved-2.json is left, the next rescue is number 1, and the opening screen counts it but names number 2.
 
 ## Rules that must always hold
 1. Whatever I enter is stored as the nearest integer step, and every check looks at those integers.
@@ -24,7 +25,7 @@ None.
 - Equal pressure at two pedal points isn't a reversal. Pressure may fall as speed rises.
 - An edit that changes a stored integer or adds a point takes the review mark off, and undo puts it back.
 - A file's mark counts only if `reviewed` is true and its `review_seal` matches, in the baseline too. A marked file whose seal is missing or doesn't match opens with all its values as not reviewed, even with a reversal. The opening screen says which file it was, and why. Opening writes nothing.
-- A file that breaks a rule isn't opened, and nor is one with an unknown field. That includes a mark that counts on a table with a reversal.
+- A file that breaks a rule isn't opened, and nor is one with an unknown field. That includes a mark that counts on a table with a reversal, and a `review_seal` that's neither text nor null.
 - Smoothing moves each cell halfway to the straight line between its two neighbors, as they were before. It reads neighbors outside the block, and never moves the first or last cell along that axis.
 - A new point's cells are interpolated. Beyond the end of an axis, they repeat the nearest cells. Points can't be moved or removed, except by undo.
 - An axis has at least two points. The probe refuses a position beyond them.
@@ -36,5 +37,6 @@ None.
 - Neither file is touched until each question has had a `y`. A yes covers only the file that it was asked about, whatever that holds by then, and only for that one save. `n` or Esc leaves both files as they were, and the changes unsaved.
 - If another program puts a report.txt there while the table is being written, the save fails and says so, and the next `s` asks about it.
 - `q` asks before it loses changes. After Ctrl-C, SIGTERM, SIGINT, SIGHUP, SIGQUIT or a lost terminal, they go to a new `unsaved-N.json` in the folder, or are printed if that fails. The four signals keep them even while the terminal is frozen. Any other that ends the editor, such as SIGKILL, loses them.
-- If the folder has files named `unsaved-N.json`, where N is digits, the opening screen says how many, names the one with the highest number, and says to rename it to table.json to carry on from it. The editor never loads, changes or removes them.
+- If the folder has files named `unsaved-N.json`, where N is digits, the opening screen says how many, names the one with the highest number, and says to rename it to table.json to carry on from it. The editor never loads, changes or removes them. A folder that can't be listed isn't opened.
+- What's said on opening stays until the first key.
 - The exit code is 0 after `q`, 130 after Ctrl-C, 1 if the files or the terminal can't be used, and 2 for wrong arguments.

@@ -59,15 +59,19 @@ Apart from those three keys, these proofs begin at the command that a key calls,
 
 **Files and the report**
 - A table that's read has just the values that are in its JSON. It's reviewed just if the JSON says so and has the seal of those values. That every change of a value changes the seal is only tested.
+- Opening writes nothing, and always looks for rescued work.
 - The lists behind the report have each new or changed cell, inserted or removed point and changed jump limit once, and nothing else. If they're empty, the table differs from the baseline in its review mark at most.
 - A save removes the old report, writes the current table, and then writes that table's report. No step begins unless the last has succeeded, and the save only counts once they all have.
+- A save touches neither file until it has, for each one, either a yes or a check that found it missing or the editor's own. In a question, only `y` gives a yes, and it adds just the file that was asked about. Telling whose a report.txt is, and that each `s` starts with no yes, are only tested.
 - The only other write makes a new file, and can't replace one.
 
-These proofs don't say what text is written for a table or its report, what goes in that new file, or what a crash leaves on the disk. Nor do they keep two editors from replacing each other's work.
+These proofs don't say what text is written for a table or its report, what goes in that new file, or what a crash leaves on the disk. Nor do they keep two editors from replacing each other's work. Another program that writes either file just after a save has checked it can still lose what it wrote.
 
 ## What's only tested
 - Which command each of the other keys calls, typing into the prompt, moving the cursor and the probe, and all that's drawn. Generated sessions on generated tables are compared with a plain model after each action.
 - The saved table's text, by reading it back, and that a sound file is opened.
+- That a review mark is dropped when any value in its file is changed, and kept when only the layout is, in the table and the baseline.
+- Which files count as rescued work, and that all the opening warnings can be read together at 80 by 24.
 - The report's text. A test rebuilds generated tables from their reports, and checks each column of the cells and both counts of differences. Its flags, digests and review line are tested on examples.
 - That the screen's numbers can be read whole at 80 by 24, with generated ranges and steps of up to 100.
 - Saving, with simulated crashes, power cuts and failing disks, and that two editors take turns and ask before one replaces the other's table.

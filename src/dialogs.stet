@@ -20,6 +20,14 @@ const key_guide: List<(Text, Text)> = [
 ]
 
 pub fn show(edit app: App, dialog: Dialog) {
+  // Only y agrees to replace a file, and it adds just the one that was asked about.
+  claim if app.save_request != old app.save_request {
+    dialog is :confirm_overwrite(file, request)
+      and app.save_request is some(next)
+      and next.agreed == request.agreed + [file]
+      and any ui.is_pressed(key, _, _) returned is_down { is_down and key == :char('y') }
+  }
+
   match dialog {
     :help => ui.dialog("help", "Keys", width: :fixed(72), gap: 1, () => {
       ui.column(() => {

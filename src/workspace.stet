@@ -67,8 +67,16 @@ fn rescue_number(name: Str) -> Str? {
 
 // Carries on from the table in the folder, or else starts from the baseline. It writes nothing.
 pub fn open(baseline_file: Path, folder: Path) -> Opened {
+  claim never uses files except [files.read]
   claim if succeeds { io.is_within(baseline_file, folder) returned false }
   claim if succeeds { differences.is_comparable(result.baseline.map, result.map) }
+
+  // No way of opening the folder leaves out its rescued work.
+  claim if succeeds {
+    any list_rescued(listed) returned names {
+      listed.bytes == folder.bytes and result.rescued == names
+    }
+  }
 
   if io.is_within(baseline_file, folder) {
     fail CantOpen { reason: "keep the baseline outside FOLDER, so that saving can't replace it" }
@@ -150,6 +158,23 @@ pub fn Workspace.save(edit self, baseline: Baseline, map: Calibration, agreed: [
     io.save_new,
   ]
   claim before io.remove(path, _) { path.bytes == report_path.bytes and io.lock returned _ }
+
+  // Nothing is touched until each file is either agreed to, or seen not to be someone else's.
+  claim before io.remove(_, _) {
+    agreed.has(:table_json) or any read_if_there(path) returned found {
+      path.bytes == table_path.bytes
+        and if found is some(there) {
+          there == table_file.encode(map).bytes or (old @known_table)?.value == there
+        }
+    }
+  }
+
+  claim before io.remove(_, _) {
+    agreed.has(:report_txt)
+      or (last is_foreign_report(path) returned false and path.bytes == report_path.bytes)
+  }
+
+  claim if fails NeedsConsent(_) { io.remove never called }
 
   // Two files can't be replaced at once. In this order, a crash can leave no report, but never one
   // about another table.
