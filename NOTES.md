@@ -1,8 +1,8 @@
 # Notes
 
 ## Open questions about the spec
-- **Should a stored integer that's spelled `3000.0` or `3e3` open?** The seal ignores spelling, but such a file is refused with its reason, whether or not it's marked.
-- **Should the highest `unsaved-N.json` always be the newest?** A rescue takes the first free number. So once unsaved-1.json is renamed and unsaved-2.json is left, the next rescue is number 1, and the opening screen counts it but names number 2.
+- **If two tables share no position, should their spans still be given?** They are, since they show why. "Say that instead" is taken to replace only the rise and the fall.
+- **Should a `max_points` that's spelled `8.0` open?** It's a whole number, but it's refused, as a stored integer spelled that way is. So is one beyond a signed 64-bit integer.
 
 ## Rules that must always hold
 1. Whatever I enter is stored as the nearest integer step, and every check looks at those integers.
@@ -15,6 +15,9 @@
 8. A save never replaces someone else's table or report.txt without my yes to that file.
 9. I'm told of rescued work whenever I open its folder.
 10. A table is shown, saved or reported as reviewed only with exactly the values that it had when it was marked.
+11. Wherever both tables can be probed, the response never rose or fell by more than one step beyond the largest rise or fall given, with "none" counting as zero.
+12. A table with more points than its room is never marked as reviewed.
+13. Moving or removing a point never puts a reversal in a table that had none.
 
 ## Other rules
 - The baseline is a separate file that the engineer names, and that's only read. So a report covers all the work since that baseline, however many sessions it took.
@@ -23,11 +26,19 @@
 - A steep jump is a slope between neighboring cells, up or down, above the limit that the file gives for that axis. It only warns, and doesn't block a review.
 - An amount is rounded before its range is checked, and a tie goes up. It may have an exponent, as in `1e2`. One that needs more than ten places, or is beyond about 922 million, is refused, though a `#` integer reaches the whole range.
 - Equal pressure at two pedal points isn't a reversal. Pressure may fall as speed rises.
-- An edit that changes a stored integer or adds a point takes the review mark off, and undo puts it back.
+- An edit that changes a stored integer or adds, moves or removes a point takes the review mark off, and undo puts it back.
 - A file's mark counts only if `reviewed` is true and its `review_seal` matches, in the baseline too. A marked file whose seal is missing or doesn't match opens with all its values as not reviewed, even with a reversal. The opening screen says which file it was, and why. Opening writes nothing.
-- A file that breaks a rule isn't opened, and nor is one with an unknown field. That includes a mark that counts on a table with a reversal, and a `review_seal` that's neither text nor null.
+- A file that breaks a rule isn't opened, and nor is one with an unknown field. That includes a mark that counts on a table with a reversal or beyond its room, a `review_seal` that's neither text nor null, and a stored integer that's spelled `3000.0` or `3e3`.
 - Smoothing moves each cell halfway to the straight line between its two neighbors, as they were before. It reads neighbors outside the block, and never moves the first or last cell along that axis.
-- A new point's cells are interpolated. Beyond the end of an axis, they repeat the nearest cells. Points can't be moved or removed, except by undo.
+- A new point's cells are interpolated. Beyond the end of an axis, they repeat the nearest cells.
+- Removing a point removes its cells, and is refused if fewer than two points would remain. The cursor goes to the next point, or else the last.
+- A point moves to a place that, once rounded, is in range and strictly between its neighbors. Its cells become the response that was there, and an end point that moves outward keeps its cells. Moving a point to where it is changes nothing, so the block, the mark and what can be redone all stay.
+- A removal or a move changes no other cell, is one step to undo and drops any block. Until the next key, the screen gives the response change against the table as it just was.
+- The response change compares two tables' probe answers wherever a pedal point of either crosses a speed point of either, within what both cover. It gives the largest rise and the largest fall, with a tie going to the lowest pedal travel and then the lowest speed, or says that the tables share no position. It also gives the old and new span of an axis whose ends differ.
+- A report ends with the baseline's cells that the table lacks, each beside the table's response there, and then the response change from the baseline.
+- The probe also gives the baseline's response and the difference from it, or says that the baseline doesn't reach there.
+- An axis's room is its `max_points`, a whole number of at least 2. Anything else is refused, even null. Without it there's no limit. The table's own applies, is saved and sealed, and is an axis change if it isn't the baseline's.
+- A table may go beyond its room, and still opens and saves. The screen and the report's heading say so for as long as it does, and `r` is refused.
 - An axis has at least two points. The probe refuses a position beyond them.
 - A table with flags can be saved, and its report lists them.
 - The table and the baseline must have the same units, steps and ranges, and the baseline must be outside the folder.
@@ -37,6 +48,7 @@
 - Neither file is touched until each question has had a `y`. A yes covers only the file that it was asked about, whatever that holds by then, and only for that one save. `n` or Esc leaves both files as they were, and the changes unsaved.
 - If another program puts a report.txt there while the table is being written, the save fails and says so, and the next `s` asks about it.
 - `q` asks before it loses changes. After Ctrl-C, SIGTERM, SIGINT, SIGHUP, SIGQUIT or a lost terminal, they go to a new `unsaved-N.json` in the folder, or are printed if that fails. The four signals keep them even while the terminal is frozen. Any other that ends the editor, such as SIGKILL, loses them.
+- A rescue takes the number after the highest in the folder. If that fails, as when the folder can no longer be listed or the name would be too long, it tries the first free number before it gives up.
 - If the folder has files named `unsaved-N.json`, where N is digits, the opening screen says how many, names the one with the highest number, and says to rename it to table.json to carry on from it. The editor never loads, changes or removes them. A folder that can't be listed isn't opened.
 - What's said on opening stays until the first key.
 - The exit code is 0 after `q`, 130 after Ctrl-C, 1 if the files or the terminal can't be used, and 2 for wrong arguments.
