@@ -28,7 +28,7 @@ The first argument is the baseline, which is only read. The second is a folder, 
 
 A report.txt is the editor's own just when its first line is `Brake calibration report`. So **notes that you add below that line are replaced without a question.**
 
-If the editor is interrupted, as by a hangup, it keeps your changes in a new `unsaved-N.json`. The opening screen tells you of such files for as long as they're there. To carry on from one, quit and rename it to table.json. The editor never loads, changes or removes them by itself.
+If the editor is interrupted, as by a hangup, it keeps your changes in a new `unsaved-N.json`, numbered after the highest in the folder. The opening screen tells you of such files for as long as they're there, and names the highest. To carry on from one, quit and rename it to table.json. The editor never loads, changes or removes them by itself.
 
 ## The table's file
 For your own controller, copy [examples/baseline.json](examples/baseline.json) and change it. Every number in it is a stored integer, apart from `step`.

@@ -1,4 +1,5 @@
 // The folder that holds the table that's being tuned, and its report.
+import big
 import io
 import ./calibration { Calibration }
 import ./differences
@@ -109,24 +110,33 @@ pub fn open(baseline_file: Path, folder: Path) -> Opened {
   Opened { workspace, baseline, map, dropped_mark, is_report_stale, rescued }
 }
 
-// Keeps work that wasn't saved under a name that's free, and returns its path.
+// Keeps work that wasn't saved under the number after the highest, and returns its path.
 pub fn Workspace.rescue(self, map: Calibration) -> Path {
   // It can't replace anything.
-  claim never uses files except [io.make_folders, io.save_new]
+  claim never uses files except [files.read, io.make_folders, io.save_new]
 
   io.make_folders(@folder)
-  var number = 0
-  loop {
-    number += 1
-    path: Path = "{@folder}/unsaved-{number}.json"
-    io.save_new(
-      path,
-      table_file.encode(map),
-      wait: lock_wait,
-    ) catch io.Error { reason: :exists, .. } {
-      continue
-    }
+  contents = table_file.encode(map)
 
+  // The folder may not be listable, or that name may be too long. Any number beats losing the work.
+  rescue_after(@folder, highest_rescued(@folder), contents) catch _ {
+    rescue_after(@folder, big.Integer.from_int(0), contents)
+  }
+}
+
+// Returns 0 if the folder has no rescued work.
+fn highest_rescued(folder: Path) -> big.Integer {
+  names = list_rescued(folder)
+  digits = if names.last() is some(name) { rescue_number(name) } else { none }
+  big.Integer.parse_decimal("0{digits else ""}") else panic("a rescue's number is all digits")
+}
+
+// Takes the first free number above `taken`.
+fn rescue_after(folder: Path, take taken: big.Integer, contents: Str) -> Path {
+  loop {
+    taken = taken.add_int(1)
+    path: Path = "{folder}/unsaved-{taken.decimal()}.json"
+    io.save_new(path, contents, wait: lock_wait) catch io.Error { reason: :exists, .. } { continue }
     return path
   }
 }

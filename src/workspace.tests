@@ -164,6 +164,24 @@ test "all that's rescued is found, and neither opening nor saving changes it" {
   }
 }
 
+test "a rescue takes the number after the highest, however that's written" {
+  (highest, next) =
+    each(("2", "3"), ("009", "10"), ("99999999999999999999", "100000000000000000000"))
+  for number in ["0", highest] { Fs.files["work/unsaved-{number}.json"] = [] }
+  expect reopen().workspace.rescue(raised(1)).display() == "work/unsaved-{next}.json"
+  expect reopen().rescued.last() == "unsaved-{next}.json"
+}
+
+test "a rescue passes over a folder that has the next name" {
+  for name in ["unsaved-2.json", "unsaved-3.json/notes"] { Fs.files["work/{name}"] = [] }
+  expect reopen().workspace.rescue(raised(1)).display() == "work/unsaved-4.json"
+}
+
+test "work is still rescued if the next name would be too long" {
+  Fs.files["work/unsaved-{"9".repeat(242)}.json"] = []  // A name can have 255 bytes.
+  expect reopen().workspace.rescue(raised(1)).display() == "work/unsaved-1.json"
+}
+
 test "someone else's table is only replaced on request" {
   var session = reopen()
   session.save(raised(1))
