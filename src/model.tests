@@ -57,6 +57,24 @@ pub fn Table.cell_at(self, pedal: Int, speed: Int) -> Int? {
   @cells[try @pedal.find(pedal)][try @speed.find(speed)]
 }
 
+// How far the response moved, and at what pedal travel and speed.
+pub type Change = (Int, Int, Int)
+
+// Compares wherever a pedal point of either table crosses a speed point of either.
+pub fn Table.changes_from(self, before: Table) -> List<Change> {
+  (@pedal + before.pedal).flat_map(pedal => (@speed + before.speed).filter_map(speed => {
+    (now, was) = (try @response(pedal, speed), try before.response(pedal, speed))
+    (now - was, pedal, speed)
+  }))
+}
+
+// The sign is 1 for a rise, and -1 for a fall.
+pub fn largest(changes: [Change], sign: Int) -> Change? {
+  changes
+    .filter(change => change.0 * sign > 0)
+    .min_by(((steps, pedal, speed)) => (-steps * sign, pedal, speed))
+}
+
 pub fn Table.column(self, column: Int) -> List<Int> { @cells.map(row => row[column]) }
 
 // What smoothing makes of one value in a row or a column.

@@ -6,6 +6,7 @@ import ./calibration { Calibration }
 import ./differences
 import ./flags
 import ./response { Position }
+import ./response_change
 import ./scale { Scale }
 import ./table_file { DroppedMark, digest_of }
 
@@ -50,6 +51,7 @@ pub fn text(baseline: Baseline, map: Calibration) -> Text {
     + section("Flags: {flags.summary(found)}", found.map(flag => flag.describe(map)))
     + section("Axis changes: {axes.size}", axes)
     + section("Cells that differ: {cells.size}", cell_lines(baseline.map, map, cells))
+    + section("Response change", response_change.lines(baseline.map, map))
 }
 
 fn review_state(map: Calibration) -> Str {

@@ -21,6 +21,10 @@ test "a table that hasn't changed has nothing to list" {
     Axis changes: 0
 
     Cells that differ: 0
+
+    Response change
+      Largest rise: none
+      Largest fall: none
     """
 }
 
@@ -50,6 +54,11 @@ test "it lists flags, new points and changed cells, but not cells that only move
        50.0   50.0      -  65.00       -       -    1300       -  new
        50.0  150.0      -  70.00       -       -    1400       -  new
       A new cell is compared with the baseline's response there, if it has one.
+
+    Response change
+      Largest rise: +2.50 bar (#50) at 5.0 mm, 0.0 km/h
+      Largest fall: -2.50 bar (#-50) at 10.0 mm, 0.0 km/h
+      The pedal span was 0.0 to 40.0 mm, and is 0.0 to 50.0 mm.
     """
 }
 

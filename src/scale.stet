@@ -98,3 +98,8 @@ pub fn Scale.quantity(self, steps: Int) -> Text { "{@number(steps)} {@unit}" }
 
 // Writes a value both ways that it can be typed, as in "12.50 bar (#250)".
 pub fn Scale.both(self, value: Stored) -> Text { "{@quantity(value)} (#{value})" }
+
+// Writes how far apart two values are, as in "+2.50 bar (#50)" or "-0.95 bar (#-19)".
+pub fn Scale.difference(self, steps: Int) -> Text {
+  "{if steps > 0 { "+" } else { "" }}{@quantity(steps)} (#{steps})"
+}

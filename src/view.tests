@@ -305,7 +305,7 @@ test "at 80 by 24, all that's said can be read, whatever the steps and ranges" (
   expect prose(bench.press("pa")).contains("4 cells: {low} to {high}, {low} to {high}")
 
   // The report may take the arrows to read.
-  var seen = bench.press("d")
+  var seen = bench.press("d") + bench.press(end)
   for _ in 0..12 { seen += bench.press("{right}{home}") + bench.press(end) }
   words = Set.of(seen.replace("│", " ").replace("┃", " ").words().map(word => "{word}"))
   for word in report.text(bench.app.baseline, bench.app.map).words() { expect words.has(word) }
