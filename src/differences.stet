@@ -63,8 +63,37 @@ pub fn differing_cells(baseline: Calibration, map: Calibration) -> List<Cell> {
   found
 }
 
-// The editor only inserts points, but the table may have been edited by hand, or begun from another
-// baseline.
+// Says that the table lacks the pedal point or the speed point of a cell of the baseline.
+spec fn is_removed(baseline: Calibration, map: Calibration, cell: Cell) -> Bool {
+  cell.row < baseline.pedal.points.size
+    and cell.column < baseline.speed.points.size
+    and not (map.pedal.points.has(baseline.pedal.points[cell.row])
+      and map.speed.points.has(baseline.speed.points[cell.column]))
+}
+
+// These have the baseline's rows and columns, and not the table's.
+pub fn removed_cells(baseline: Calibration, map: Calibration) -> List<Cell> {
+  claim every cell: Cell { result.has(cell) == is_removed(baseline, map, cell) }
+  claim result.all_distinct(cell => cell)
+
+  var found = List<Cell>()
+  for row in 0..baseline.pedal.size() {
+    for column in 0..baseline.speed.size() {
+      invariant every cell: Cell {
+        is_passed = cell.row < row or (cell.row == row and cell.column < column)
+        found.has(cell) == (is_removed(baseline, map, cell) and is_passed)
+      }
+
+      if map.pedal.index_of(baseline.pedal.points[row]) is none
+          or map.speed.index_of(baseline.speed.points[column]) is none {
+        found.push(Cell { row, column })
+      }
+    }
+  }
+
+  found
+}
+
 pub fn axis_changes(before: Axis, after: Axis) -> List<AxisChange> {
   claim every change: AxisChange {
     result.has(change) == match change {

@@ -7,7 +7,7 @@ import ./differences
 import ./flags
 import ./response { Position }
 import ./response_change
-import ./scale { Scale }
+import ./scale { Scale, Stored }
 import ./table_file { DroppedMark, digest_of }
 
 // The digest is that of the baseline's file, so that a reader can tell which version was used.
@@ -35,6 +35,7 @@ pub fn text(baseline: Baseline, map: Calibration) -> Text {
 
   found = flags.find(map)
   cells = differences.differing_cells(baseline.map, map)
+  removed = differences.removed_cells(baseline.map, map)
   axes = axis_lines("pedal", baseline.map.pedal, map.pedal, map.pressure)
     + axis_lines("speed", baseline.map.speed, map.speed, map.pressure)
   heading = """
@@ -50,7 +51,8 @@ pub fn text(baseline: Baseline, map: Calibration) -> Text {
   heading
     + section("Flags: {flags.summary(found)}", found.map(flag => flag.describe(map)))
     + section("Axis changes: {axes.size}", axes)
-    + section("Cells that differ: {cells.size}", cell_lines(baseline.map, map, cells))
+    + section("Cells that differ: {cells.size}", differing_lines(baseline.map, map, cells))
+    + section("Cells removed: {removed.size}", removed_lines(baseline.map, map, removed))
     + section("Response change", response_change.lines(baseline.map, map))
 }
 
@@ -76,17 +78,13 @@ fn limit_text(limit: JumpLimit, along: Scale, pressure: Scale) -> Text {
   "{pressure.quantity(limit.rise)} per {along.quantity(limit.run)}"
 }
 
-fn cell_lines(baseline: Calibration, map: Calibration, cells: [Cell]) -> List<Text> {
-  if cells.is_empty() { return [] }
+fn differing_lines(baseline: Calibration, map: Calibration, cells: [Cell]) -> List<Text> {
+  var lines = in_columns(map, cells.map(cell => {
+    var row = cell_row(map, cell, was: response_at_cell(baseline, map, cell), now: map.at(cell))
+    if differences.baseline_value(baseline, map, cell) is none { row.push("new") }
+    row
+  }))
 
-  unit = map.pressure.unit
-  var rows: List<List<Text>> = [
-    ["pedal", "speed", "was", "now", "change", "was", "now", "change"],
-    [map.pedal.scale.unit, map.speed.scale.unit, unit, unit, unit, "stored", "stored", "stored"],
-  ]
-  for cell in cells { rows.push(cell_row(baseline, map, cell)) }
-
-  var lines: List<Text> = unicode.format_table(rows, [:right; 8]).lines().map(line => "{line}")
   if cells.any(cell => differences.baseline_value(baseline, map, cell) is none) {
     lines.push("A new cell is compared with the baseline's response there, if it has one.")
   }
@@ -94,19 +92,47 @@ fn cell_lines(baseline: Calibration, map: Calibration, cells: [Cell]) -> List<Te
   lines
 }
 
-fn cell_row(baseline: Calibration, map: Calibration, cell: Cell) -> List<Text> {
-  at = Position { pedal: map.pedal.points[cell.row], speed: map.speed.points[cell.column] }
-  (now, pressure) = (map.at(cell), map.pressure)
-  var row: List<Text> = [map.pedal.scale.number(at.pedal), map.speed.scale.number(at.speed)]
-  if response.is_inside(baseline, at) {
-    was = response.pressure_at(baseline, at)
-    plus = if now > was { "+" } else { "" }
-    row += [pressure.number(was), pressure.number(now), "{plus}{pressure.number(now - was)}"]
-    row += ["{was}", "{now}", "{plus}{now - was}"]
-  } else {
-    row += ["-", pressure.number(now), "-", "-", "{now}", "-"]
+fn removed_lines(baseline: Calibration, map: Calibration, cells: [Cell]) -> List<Text> {
+  var lines = in_columns(map, cells.map(cell => {
+    cell_row(baseline, cell, was: baseline.at(cell), now: response_at_cell(map, baseline, cell))
+  }))
+
+  if not cells.is_empty() {
+    lines.push("A removed cell is compared with the table's response there, if any.")
   }
 
-  if differences.baseline_value(baseline, map, cell) is none { row.push("new") }
-  row
+  lines
+}
+
+// What one table requests where another has a cell, or none beyond its axes.
+fn response_at_cell(probed: Calibration, owner: Calibration, cell: Cell) -> Stored? {
+  at = Position { pedal: owner.pedal.points[cell.row], speed: owner.speed.points[cell.column] }
+  if response.is_inside(probed, at) { response.pressure_at(probed, at) } else { none }
+}
+
+fn in_columns(map: Calibration, take rows: List<List<Text>>) -> List<Text> {
+  if rows.is_empty() { return [] }
+
+  unit = map.pressure.unit
+  var headed: List<List<Text>> = [
+    ["pedal", "speed", "was", "now", "change", "was", "now", "change"],
+    [map.pedal.scale.unit, map.speed.scale.unit, unit, unit, unit, "stored", "stored", "stored"],
+  ]
+  headed.append(rows)
+  unicode.format_table(headed, [:right; 8]).lines().map(line => "{line}")
+}
+
+fn cell_row(owner: Calibration, cell: Cell, was: Stored?, now: Stored?) -> List<Text> {
+  change: Int? = if was is some(from) and now is some(to) { to - from } else { none }
+  plus = if change is some(steps) and steps > 0 { "+" } else { "" }
+  [
+    owner.pedal.scale.number(owner.pedal.points[cell.row]),
+    owner.speed.scale.number(owner.speed.points[cell.column]),
+    was.map(value => owner.pressure.number(value)) else "-",
+    now.map(value => owner.pressure.number(value)) else "-",
+    change.map(value => "{plus}{owner.pressure.number(value)}") else "-",
+    was.map(value => "{value}") else "-",
+    now.map(value => "{value}") else "-",
+    change.map(value => "{plus}{value}") else "-",
+  ]
 }

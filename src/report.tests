@@ -22,6 +22,8 @@ test "a table that hasn't changed has nothing to list" {
 
     Cells that differ: 0
 
+    Cells removed: 0
+
     Response change
       Largest rise: none
       Largest fall: none
@@ -55,11 +57,34 @@ test "it lists flags, new points and changed cells, but not cells that only move
        50.0  150.0      -  70.00       -       -    1400       -  new
       A new cell is compared with the baseline's response there, if it has one.
 
+    Cells removed: 0
+
     Response change
       Largest rise: +2.50 bar (#50) at 5.0 mm, 0.0 km/h
       Largest fall: -2.50 bar (#-50) at 10.0 mm, 0.0 km/h
       The pedal span was 0.0 to 40.0 mm, and is 0.0 to 50.0 mm.
     """
+}
+
+test "it lists the cells that are gone, with what the table now requests there" {
+  baseline = samples.small()
+  map = Calibration.new(
+    Axis.new(samples.mm, [0, 100, 400], baseline.pedal.jump_limit),
+    Axis.new(samples.kmh, [0, 100], baseline.speed.jump_limit),
+    samples.bar,
+    [[0, 0], [200, 220], [1100, 1300]],
+  )
+  expect body(baseline, map).contains("""
+    Cells removed: 6
+      pedal  speed    was    now  change     was     now  change
+         mm   km/h    bar    bar     bar  stored  stored  stored
+        0.0  150.0   0.00      -       -       0       -       -
+       10.0  150.0  13.00      -       -     260       -       -
+       20.0    0.0  25.00  25.00    0.00     500     500       0
+       20.0   50.0  27.00  29.00   +2.00     540     580     +40
+       20.0  150.0  30.00      -       -     600       -       -
+       40.0  150.0  70.00      -       -    1400       -       -
+    """)
 }
 
 test "it lists every kind of flag, and says that a review was lost" {
@@ -104,7 +129,9 @@ test "the baseline and the report are enough to rebuild the table" (
     samples.Sketch { ..before, speed_gaps: after.speed_gaps },
   ] {
     for map in [sketch.build(), with_limits(sketch.build(), limits.0, limits.1)] {
-      expect rebuilt(baseline, body(baseline, map)) == map
+      report = body(baseline, map)
+      expect rebuilt(baseline, report) == map
+      expect_removed_cells(baseline, map, report)
     }
   }
 }
@@ -218,4 +245,37 @@ fn rebuilt(baseline: Calibration, report: Str) -> Calibration {
   }))
 
   Calibration.new(pedal, speed, baseline.pressure, cells)
+}
+
+// Checks the count of removed cells, their order and every column.
+fn expect_removed_cells(baseline: Calibration, map: Calibration, report: Str) {
+  (before, after) = (Table.of(baseline), Table.of(map))
+  var wanted = List<List<Int?>>()
+  for row, pedal in before.pedal {
+    for column, speed in before.speed {
+      if after.cell_at(pedal, speed) is not none { continue }
+      (was, now) = (before.cells[row][column], after.response(pedal, speed))
+      change = now.map(value => value - was)
+      wanted.push([pedal, speed, was, now, change, was, now, change])
+    }
+  }
+
+  (count, lines) = read_section(report, "Cells removed: ")
+  rows = lines.filter(line => line.words().first()?.to_float() is not none)
+  expect count == wanted.size and rows.size == wanted.size
+
+  scales = [map.pedal.scale, map.speed.scale, map.pressure, map.pressure, map.pressure]
+  for at, row in rows {
+    words = row.words().list()
+    expect wanted[at] == List.filled_by(words.size, column => {
+      if words[column] == "-" { return none }
+      some(
+        if column < scales.size {
+          steps(scales[column], words[column])
+        } else {
+          integer(words[column])
+        }
+      )
+    })
+  }
 }
