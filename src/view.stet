@@ -120,9 +120,17 @@ fn selection_text(app: App) -> Text {
 }
 
 fn probe_text(app: App, at: Position) -> Text {
-  map = app.map
+  (map, baseline) = (app.map, app.baseline.map)
+  now = response.pressure_at(map, at)
+  comparison = if response.is_inside(baseline, at) {
+    was = response.pressure_at(baseline, at)
+    "Baseline {map.pressure.both(was)}, difference {map.pressure.difference(now - was)}"
+  } else {
+    "The baseline doesn't reach there."
+  }
+
   "Probe at {map.pedal.scale.both(at.pedal)}, {map.speed.scale.both(at.speed)}:"
-    + " {map.pressure.both(response.pressure_at(map, at))}"
+    + " {map.pressure.both(now)}\n{comparison}"
 }
 
 fn question_text(app: App, question: Question) -> Text {

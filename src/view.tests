@@ -50,6 +50,13 @@ test "a position that's typed is rounded to the axes' steps" {
     .contains("Probe at 30.0 mm (#300), 25.0 km/h (#50): 44.25 bar (#885)")
 }
 
+test "the probe compares its answer with the baseline's, where that reaches" {
+  expect screen_after("p5 0\r").contains("Baseline 5.00 bar (#100), difference 0.00 bar (#0)")
+  expect screen_after("{down}12\rp5 0\r").contains("5.00 bar (#100), difference +1.00 bar (#20)")
+  expect screen_after("{down}9\rp5 0\r").contains("5.00 bar (#100), difference -0.50 bar (#-10)")
+  expect screen_after(each("i50\rp", "I200\rp")).contains("The baseline doesn't reach there.")
+}
+
 test "a position that's refused stays, to be corrected" {
   expect screen_after("p41 0\r").contains("Refused: the table only covers 0.0 mm to 40.0 mm")
   expect screen_after("p10\r").contains("Refused: type the pedal travel and the speed")
@@ -302,6 +309,8 @@ test "at 80 by 24, all that's said can be read, whatever the steps and ranges" (
   expect edited.contains("{high}, {low}: {raised}, baseline {unit.both(unit.min)}")
   expect edited.contains(flags.find(bench.app.map)[0].describe(bench.app.map))
   expect prose(bench.press("p")).contains("{unit.both(unit.max)}, {unit.both(unit.min)}: {raised}")
+  expect prose(bench.press(""))
+    .contains("Baseline {unit.both(unit.min)}, difference +{unit.both(1)}")
   expect prose(bench.press("pa")).contains("4 cells: {low} to {high}, {low} to {high}")
 
   // The report may take the arrows to read.
