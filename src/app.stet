@@ -3,12 +3,14 @@ part app_outcomes
 
 import ./axis { Axis }
 import ./block { Block, Cell }
-import ./calibration { Calibration }
+import ./calibration { Calibration, Direction }
 import ./edits { Change }
 import ./flags
 import ./insertion
 import ./report { Baseline }
+import ./respacing
 import ./response { Position }
+import ./response_change
 import ./scale { Amount, Scale, Stored }
 import ./workspace { SavedFile }
 
@@ -183,10 +185,31 @@ fn App.try_change(edit self, change: Change) {
   @commit_edit(changed, what)
 }
 
-fn App.commit_edit(edit self, take map: Calibration, what: Str) {
+pub fn App.remove_point(edit self, direction: Direction) {
+  claim @has_outcome(old self, after_removal(old @map, old @cursor, direction))
+
+  (side, index) = (@map.axis(direction), @cursor.index(direction))
+  what = "Removed the {direction.name} point {side.scale.both(side.points[index])}"
+  smaller = respacing.remove_point(@map, direction, index) catch e { return @refuse("{e}") }
+  @commit_respacing(smaller, what)
+
+  // The cursor is now on the next point. If there's none, this brings it back to the last.
+  @move_by(0, 0)
+}
+
+fn App.commit_respacing(edit self, take map: Calibration, what: Str) {
   claim @map.value == old map and @notice is some(:done(_)) and @is_one_step_after(old self)
 
-  @notice = :done(if @map.is_reviewed { "{what}. It needs a new review." } else { "{what}." })
+  details = response_change.lines(@map, map)
+  @commit_edit(map, what, details)
+  @anchor = none
+}
+
+fn App.commit_edit(edit self, take map: Calibration, what: Str, details: [Text] = []) {
+  claim @map.value == old map and @notice is some(:done(_)) and @is_one_step_after(old self)
+
+  summary = if @map.is_reviewed { "{what}. It needs a new review." } else { "{what}." }
+  @notice = :done(([summary] + details).join("\n"))
   @commit(map)
 }
 

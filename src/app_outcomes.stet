@@ -50,6 +50,11 @@ spec fn after_change(map: Calibration, block: Block, change: Change) -> Calibrat
   }
 }
 
+spec fn after_removal(map: Calibration, cursor: Cell, direction: Direction) -> Calibration? {
+  index = cursor.index(direction)
+  if respacing.remove_point(map, direction, index) returns smaller { smaller } else { none }
+}
+
 spec fn position_typed(map: Calibration, text: Str) -> Position? {
   [pedal, speed] = text.words().list() else return none
   position = Position {

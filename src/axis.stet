@@ -101,6 +101,18 @@ pub fn Axis.with_point(self, point: Stored) -> Axis {
   Axis { ..self, points }
 }
 
+pub fn Axis.without_point(self, index: Size) -> Axis {
+  require index < @points.size
+  claim succeeds == (@points.size > 2)
+  claim if succeeds { result.points == @points[..index] + @points[index + 1..] }
+  claim if succeeds { result.scale == @scale and result.jump_limit == @jump_limit }
+
+  if @points.size <= 2 { fail AxisError.too_few_points }
+  var points = @points
+  _ = points.remove(index)
+  Axis { ..self, points }
+}
+
 pub fn Axis.index_of(self, point: Stored) -> Size? {
   claim if result is some(index) { index < @points.size and @points[index] == point }
   claim if result is none { not @points.has(point) }

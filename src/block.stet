@@ -1,6 +1,15 @@
 // Places in the table. A row is the index of a pedal point, and a column that of a speed point.
+import ./calibration { Direction }
 
 pub data Cell { row: Size, column: Size }
+
+// The index of the cell's point on one axis.
+pub fn Cell.index(self, direction: Direction) -> Size {
+  match direction {
+    :pedal => @row
+    :speed => @column
+  }
+}
 
 // A rectangle of cells, which includes all four of its edges.
 pub data Block { top: Size, left: Size, bottom: Size, right: Size }

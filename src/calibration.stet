@@ -74,6 +74,13 @@ pub fn Calibration.new(
 
 pub fn Calibration.at(self, cell: Cell) -> Stored { @cells[cell.row][cell.column] }
 
+pub fn Calibration.axis(self, direction: Direction) -> read Axis {
+  match direction {
+    :pedal => @pedal
+    :speed => @speed
+  }
+}
+
 // Names a cell by its axis points, as in "10.0 mm, 50.0 km/h".
 pub fn Calibration.place(self, cell: Cell) -> Text {
   "{@pedal.label(cell.row)}, {@speed.label(cell.column)}"

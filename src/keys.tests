@@ -42,6 +42,8 @@ type Action =
   | smooth_speed
   | insert_pedal(Point, Spelling)
   | insert_speed(Point, Spelling)
+  | remove_pedal
+  | remove_speed
   | probe(pedal: Point, speed: Point, Spelling)
   | review
   | undo
@@ -104,6 +106,8 @@ fn Editor.keys_for(self, action: Action) -> Text {
     :smooth_speed => "M"
     :insert_pedal(point, spelling) => "i{spelling.text(point, @pedal)}\r"
     :insert_speed(point, spelling) => "I{spelling.text(point, @speed)}\r"
+    :remove_pedal => "x"
+    :remove_speed => "X"
     :probe(pedal, speed, spelling) =>
       "p{spelling.text(pedal, @pedal)} {spelling.text(speed, @speed)}\r"
     :review => "r"
@@ -138,6 +142,14 @@ fn Editor.act(edit self, action: Action) -> Bool {
     :insert_speed(steps, spelling) => {
       (speed, column) =
         inserted(plain.speed, spelling.stored_value(steps), @speed) else return false
+      @go_to(Place { plain: plain.resampled(plain.pedal, speed), cursor: (cursor.0, column) })
+    }
+    :remove_pedal => {
+      (pedal, row) = removed(plain.pedal, cursor.0) else return false
+      @go_to(Place { plain: plain.resampled(pedal, plain.speed), cursor: (row, cursor.1) })
+    }
+    :remove_speed => {
+      (speed, column) = removed(plain.speed, cursor.1) else return false
       @go_to(Place { plain: plain.resampled(plain.pedal, speed), cursor: (cursor.0, column) })
     }
     :probe(_, _, _) => return @probed(action) is not none
@@ -186,6 +198,23 @@ fn inserted(points: [Int], point: Int, scale: Scale) -> (List<Int>, Int)? {
   ((points + [point]).sorted(), points.count(other => other < point))
 }
 
+// Returns the points that are left and the cursor's index, or none if it should be refused.
+fn removed(points: [Int], index: Int) -> (List<Int>, Int)? {
+  left = points.filter(point => point != points[index])
+  if left.size < 2 { return none }
+  (left, left.find_where(point => point > points[index]) else (left.size - 1))
+}
+
+// What the screen should say of the largest rise and fall since an earlier table.
+fn Editor.change_lines(self, before: Table) -> List<Text> {
+  changes = @now.plain.changes_from(before)
+  [("rise", "+", 1), ("fall", "", -1)].map(((name, plus, sign)) => {
+    (steps, pedal, speed) = model.largest(changes, sign) else return "Largest {name}: none"
+    "Largest {name}: {plus}{@pressure.quantity(steps)} (#{steps})"
+      + " at {@pedal.quantity(pedal)}, {@speed.quantity(speed)}"
+  })
+}
+
 fn Editor.probed(self, action: Action) -> Int? {
   :probe(pedal, speed, spelling) = action else return none
   @now.plain.response(spelling.stored_value(pedal), spelling.stored_value(speed))
@@ -204,12 +233,17 @@ test "the keys do what a plain editor does" (sketch: Sketch, is_rising: Bool, tu
 
   for action in turns.flat_map(turn => turn.actions()) {
     screen = real.press(editor.keys_for(action))
+    before = editor.now.plain
     is_accepted = editor.act(action)
     plain = editor.now.plain
     expect Table.of(real.app.map) == plain
     expect (real.app.cursor.row, real.app.cursor.column) == editor.now.cursor
+    expect real.app.anchor.map(corner => (Int(corner.row), Int(corner.column))) == editor.now.anchor
     expect screen.contains("Refused: ") != is_accepted
     if editor.probed(action) is some(pressure) { expect screen.contains(" bar (#{pressure})") }
+    if action is :remove_pedal | :remove_speed and plain != before {
+      for line in editor.change_lines(before) { expect screen.contains(line) }
+    }
 
     title = screen.lines()[0]
     expect title.contains(" {plain.reversals()} reversal")

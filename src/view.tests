@@ -164,6 +164,18 @@ test "a point that rounds onto another, or out of range, is refused" {
   expect screen_after("I255.75\r").contains("Refused: stored value 512 is outside 0 to 511")
 }
 
+test "x and X remove a point, and compare the response with the table as it just was" {
+  screen = screen_after("r{down}x")
+  expect screen.contains("Removed the pedal point 10.0 mm (#100). It needs a new review.")
+  expect screen.contains("Largest rise: +2.50 bar (#50) at 10.0 mm, 0.0 km/h")
+  expect screen.contains("20.0 mm, 0.0 km/h: 25.00 bar (#500)")
+
+  again = screen_after("{down}xX")
+  expect again.contains("Largest rise: none")
+  expect again.contains("The speed span was 0.0 to 150.0 km/h, and is 50.0 to 150.0 km/h.")
+  expect screen_after("XX").contains("Refused: an axis needs at least two points")
+}
+
 test "a cell that differs from the baseline is marked, and says what it was" {
   screen = screen_after("{down}>")
   expect screen.contains("10.05  201*") and screen.contains("(#201), baseline 10.00 bar (#200)")
@@ -207,8 +219,9 @@ const numbers: List<Text> = [
 
 const changes: List<Text> = [">", "<", "*1.5\r", "*0\r", "m", "M", "u", "u", "U", "r", "r"]
 const insertions: List<Text> = ["i", "I", "i15\r", "i100\r", "I255.5\r"]
+const respacings: List<Text> = ["x", "X"]
 const modes: List<Text> = ["p", "n", "d", "?", "q", escape, escape]
-const gestures: List<Text> = moves + numbers + changes + insertions + modes
+const gestures: List<Text> = moves + numbers + changes + insertions + respacings + modes
 
 type Gestures = List<u8> where it.size <= 60
 
