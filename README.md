@@ -17,6 +17,7 @@ The first argument is the baseline, which is only read. The second is a folder, 
 | `m` `M` | Smooth along pedal travel, or along speed |
 | `i` `I` | Insert a pedal point, or a speed point |
 | `x` `X` | Remove the cursor's pedal point, or its speed point |
+| `v` `V` | Move that point to a place between its neighbors |
 | `u` `U` | Undo, redo |
 | `p` | Probe. Type a position such as `25 80`, or use the arrows, with Shift for one step |
 | `n` | Go to the next flag |

@@ -14,7 +14,14 @@ import ./response_change
 import ./scale { Amount, Scale, Stored }
 import ./workspace { SavedFile }
 
-pub type Question = pressure | factor | pedal_point | speed_point | probe_position
+pub type Question =
+  | pressure
+  | factor
+  | pedal_point
+  | speed_point
+  | new_place(Direction)
+  | probe_position
+
 pub data Prompt { question: Question, text: Text }
 
 // `agreed` has the files that the user has said yes to replacing, since they pressed s.
@@ -197,6 +204,27 @@ pub fn App.remove_point(edit self, direction: Direction) {
   @move_by(0, 0)
 }
 
+fn App.move_point(edit self, direction: Direction, to: Stored) {
+  claim if after_move(old @map, old @cursor, direction, to) is some(wanted) {
+    succeeds and @has_accepted(old self, wanted)
+  } else {
+    fails and self == old self
+  }
+
+  claim @has_tables_of(old self) or (@is_one_step_after(old self) and not @map.is_reviewed)
+
+  (side, index) = (@map.axis(direction), @cursor.index(direction))
+
+  // This keeps the review mark, and leaves nothing to undo.
+  if to == side.points[index] {
+    @notice = :done("The point is already at {side.scale.both(to)}, so nothing changed.")
+    return
+  }
+
+  what = "Moved the {direction.name} point from {side.label(index)} to {side.scale.both(to)}"
+  @commit_respacing(respacing.move_point(@map, direction, index, to), what)
+}
+
 fn App.commit_respacing(edit self, take map: Calibration, what: Str) {
   claim @map.value == old map and @notice is some(:done(_)) and @is_one_step_after(old self)
 
@@ -300,7 +328,8 @@ pub fn App.ask(edit self, question: Question, text: Str = "") {
 // If the answer is refused, the prompt stays open so that it can be corrected.
 pub fn App.submit(edit self) {
   claim if old @prompt is some(asked) {
-    outcome = after_answer(old @map, (old self).selection(), asked.question, asked.text.trim())
+    outcome =
+      after_answer(old @map, (old self).selection(), old @cursor, asked.question, asked.text.trim())
     @has_outcome(old self, outcome) and (@prompt is none) == (outcome is not none)
   }
 
@@ -314,7 +343,8 @@ pub fn App.submit(edit self) {
 }
 
 fn App.answer(edit self, question: Question, text: Str) {
-  claim if after_answer(old @map, (old self).selection(), question, text) is some(wanted) {
+  claim if after_answer(old @map, (old self).selection(), old @cursor, question, text)
+      is some(wanted) {
     succeeds and @has_accepted(old self, wanted)
   } else {
     fails and self == old self
@@ -346,6 +376,7 @@ fn App.answer(edit self, question: Question, text: Str) {
       @commit_edit(grown, "Inserted a column at {grown.speed.scale.both(point)}")
       (@cursor.column, @anchor) = (column, none)
     }
+    :new_place(direction) => @move_point(direction, stored_typed(@map.axis(direction).scale, text))
     :probe_position => {
       [pedal, speed] = text.words().list() else fail BadInput {
         reason: "type the pedal travel and the speed, with a space between them",

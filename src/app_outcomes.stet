@@ -23,6 +23,7 @@ spec fn App.has_accepted(self, before: App, wanted: Calibration) -> Bool {
 spec fn after_answer(
   map: Calibration,
   block: Block,
+  cursor: Cell,
   question: Question,
   text: Str,
 ) -> Calibration? {
@@ -37,6 +38,8 @@ spec fn after_answer(
       point = try value_typed(map.speed.scale, text)
       if insertion.add_speed_point(map, point) returns grown { grown } else { none }
     }
+    :new_place(direction) =>
+      after_move(map, cursor, direction, try value_typed(map.axis(direction).scale, text))
     :probe_position => if position_typed(map, text) is none { none } else { map }
   }
 }
@@ -53,6 +56,17 @@ spec fn after_change(map: Calibration, block: Block, change: Change) -> Calibrat
 spec fn after_removal(map: Calibration, cursor: Cell, direction: Direction) -> Calibration? {
   index = cursor.index(direction)
   if respacing.remove_point(map, direction, index) returns smaller { smaller } else { none }
+}
+
+spec fn after_move(
+  map: Calibration,
+  cursor: Cell,
+  direction: Direction,
+  to: Stored,
+) -> Calibration? {
+  index = cursor.index(direction)
+  if map.axis(direction).points.get(index) == to { return map }
+  if respacing.move_point(map, direction, index, to) returns respaced { respaced } else { none }
 }
 
 spec fn position_typed(map: Calibration, text: Str) -> Position? {

@@ -18,7 +18,12 @@ pub type Axis {
   claim is_rising(@points)
   claim every point in @points { @scale.min <= point <= @scale.max }
 
-pub type AxisError = too_few_points | not_rising(before: Stored, after: Stored) | duplicate(Text)
+pub type AxisError =
+  | too_few_points
+  | not_rising(before: Stored, after: Stored)
+  | duplicate(Text)
+  | not_above(Text)
+  | not_below(Text)
 
 AxisError is Shown {
   fn text(self) -> Text {
@@ -26,6 +31,8 @@ AxisError is Shown {
       :too_few_points => "an axis needs at least two points"
       :not_rising(before, after) => "points must increase strictly, but {after} follows {before}"
       :duplicate(point) => "there's already a point at {point}"
+      :not_above(neighbor) => "the point must stay above its neighbor at {neighbor}"
+      :not_below(neighbor) => "the point must stay below its neighbor at {neighbor}"
     }
   }
 }
@@ -111,6 +118,23 @@ pub fn Axis.without_point(self, index: Size) -> Axis {
   var points = @points
   _ = points.remove(index)
   Axis { ..self, points }
+}
+
+pub spec fn Axis.is_between_neighbors(self, index: Int, place: Int) -> Bool {
+  every at, other in @points {
+    (at >= index or other < place) and (at <= index or other > place)
+  }
+}
+
+// Refuses a new place for a point unless it's strictly between that point's neighbors.
+pub fn Axis.check_neighbors(self, index: Size, place: Stored) {
+  require index < @points.size
+  claim succeeds == @is_between_neighbors(index, place)
+
+  if index > 0 and place <= @points[index - 1] { fail AxisError.not_above(@label(index - 1)) }
+  if index + 1 < @points.size and place >= @points[index + 1] {
+    fail AxisError.not_below(@label(index + 1))
+  }
 }
 
 pub fn Axis.index_of(self, point: Stored) -> Size? {

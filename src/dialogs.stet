@@ -12,6 +12,7 @@ const key_guide: List<(Text, Text)> = [
   ("m  M", "smooth along pedal travel, along speed"),
   ("i  I", "insert a pedal point, a speed point"),
   ("x  X", "remove the cursor's pedal point, its speed point"),
+  ("v  V", "move the cursor's pedal point, its speed point"),
   ("u  U", "undo, redo"),
   ("p", "probe: type a position, or use arrows (Shift: one step)"),
   ("n", "go to the next flag"),

@@ -7,7 +7,7 @@ import ./response {
 }
 import ./scale { Stored }
 
-spec fn closest_on(axis: Axis, point: Stored) -> Stored {
+pub spec fn closest_on(axis: Axis, point: Stored) -> Stored {
   if point < axis.first() {
     axis.first()
   } else if point > axis.last() {

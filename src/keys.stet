@@ -74,6 +74,8 @@ fn editing(edit app: App) {
   if ui.is_pressed(:char('I')) { app.ask(:speed_point) }
   if ui.is_pressed(:char('x')) { app.remove_point(:pedal) }
   if ui.is_pressed(:char('X')) { app.remove_point(:speed) }
+  if ui.is_pressed(:char('v')) { app.ask(:new_place(:pedal)) }
+  if ui.is_pressed(:char('V')) { app.ask(:new_place(:speed)) }
   if ui.is_pressed(:char('u')) { app.undo() }
   if ui.is_pressed(:char('U')) { app.redo() }
 }

@@ -7,6 +7,7 @@ import ./scale { Scale }
 // These reach a little beyond the ranges of a Sketch's table.
 type Pressure = Int where -105 <= it <= 105
 type Point = Int where -55 <= it <= 100
+type Distance = Int where -45 <= it <= 45
 type Percent = Int where -50 <= it <= 250
 
 // A number is typed as a stored integer, or as an amount that's some tenths of a step above one.
@@ -44,6 +45,8 @@ type Action =
   | insert_speed(Point, Spelling)
   | remove_pedal
   | remove_speed
+  | move_pedal(Distance, Spelling)
+  | move_speed(Distance, Spelling)
   | probe(pedal: Point, speed: Point, Spelling)
   | review
   | undo
@@ -93,6 +96,7 @@ data Editor {
 }
 
 fn Editor.keys_for(self, action: Action) -> Text {
+  (plain, (row, column)) = (@now.plain, @now.cursor)
   match action {
     :move(move) => move.keys
     :toggle_block => " "
@@ -108,6 +112,8 @@ fn Editor.keys_for(self, action: Action) -> Text {
     :insert_speed(point, spelling) => "I{spelling.text(point, @speed)}\r"
     :remove_pedal => "x"
     :remove_speed => "X"
+    :move_pedal(steps, spelling) => "v{spelling.text(plain.pedal[row] + steps, @pedal)}\r"
+    :move_speed(steps, spelling) => "V{spelling.text(plain.speed[column] + steps, @speed)}\r"
     :probe(pedal, speed, spelling) =>
       "p{spelling.text(pedal, @pedal)} {spelling.text(speed, @speed)}\r"
     :review => "r"
@@ -151,6 +157,18 @@ fn Editor.act(edit self, action: Action) -> Bool {
     :remove_speed => {
       (speed, column) = removed(plain.speed, cursor.1) else return false
       @go_to(Place { plain: plain.resampled(plain.pedal, speed), cursor: (cursor.0, column) })
+    }
+    :move_pedal(steps, spelling) => {
+      pedal = moved(plain.pedal, cursor.0, spelling.stored_value(steps), @pedal) else return false
+      if pedal != plain.pedal {
+        @go_to(Place { plain: plain.resampled(pedal, plain.speed), cursor })
+      }
+    }
+    :move_speed(steps, spelling) => {
+      speed = moved(plain.speed, cursor.1, spelling.stored_value(steps), @speed) else return false
+      if speed != plain.speed {
+        @go_to(Place { plain: plain.resampled(plain.pedal, speed), cursor })
+      }
     }
     :probe(_, _, _) => return @probed(action) is not none
     :review => {
@@ -205,6 +223,13 @@ fn removed(points: [Int], index: Int) -> (List<Int>, Int)? {
   (left, left.find_where(point => point > points[index]) else (left.size - 1))
 }
 
+// Returns the new points, or none if it should be refused.
+fn moved(take points: List<Int>, index: Int, distance: Int, scale: Scale) -> List<Int>? {
+  points[index] += distance
+  is_rising = points.is_sorted() and Set.of(points).size == points.size
+  if is_rising and scale.min <= points[index] <= scale.max { points } else { none }
+}
+
 // What the screen should say of the largest rise and fall since an earlier table.
 fn Editor.change_lines(self, before: Table) -> List<Text> {
   changes = @now.plain.changes_from(before)
@@ -241,7 +266,9 @@ test "the keys do what a plain editor does" (sketch: Sketch, is_rising: Bool, tu
     expect real.app.anchor.map(corner => (Int(corner.row), Int(corner.column))) == editor.now.anchor
     expect screen.contains("Refused: ") != is_accepted
     if editor.probed(action) is some(pressure) { expect screen.contains(" bar (#{pressure})") }
-    if action is :remove_pedal | :remove_speed and plain != before {
+    if action is :remove_pedal | :remove_speed | :move_pedal(_, _) | :move_speed(_, _)
+        and plain != before {
+      expect before.reversals() > 0 or plain.reversals() == 0
       for line in editor.change_lines(before) { expect screen.contains(line) }
     }
 

@@ -140,6 +140,8 @@ fn question_text(app: App, question: Question) -> Text {
     :factor => "Multiply by (1.05 adds 5%):"
     :pedal_point => "New pedal point ({map.pedal.scale.unit}, or #integer):"
     :speed_point => "New speed point ({map.speed.scale.unit}, or #integer):"
+    :new_place(direction) =>
+      "Move the {direction.name} point to ({map.axis(direction).scale.unit}, or #integer):"
     :probe_position => "Probe at pedal ({map.pedal.scale.unit}) and speed ({map.speed.scale.unit}):"
   }
 }

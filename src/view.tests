@@ -176,6 +176,24 @@ test "x and X remove a point, and compare the response with the table as it just
   expect screen_after("XX").contains("Refused: an axis needs at least two points")
 }
 
+test "v and V move a point, and say how far the response moved" {
+  screen = screen_after("r{down}v15.04\r")
+  expect screen.contains(
+    "Moved the pedal point from 10.0 mm to 15.0 mm (#150). It needs a new review."
+  )
+  expect screen.contains("Largest rise: +1.65 bar (#33) at 10.0 mm, 0.0 km/h")
+  expect screen_after("aV200\r").contains("40.0 mm, 200.0 km/h: 70.00 bar (#1400)")
+  expect screen_after("v9.95\r")
+    .contains("Refused: the point must stay below its neighbor at 10.0 mm")
+}
+
+test "moving a point to where it is keeps the mark, the block and what can be redone" {
+  var bench = Bench.new()
+  screen = bench.press("r>uav40.04\r")
+  expect screen.contains("nothing changed") and screen.contains("REVIEWED")
+  expect screen.contains("Block of 12 cells") and bench.press("U").contains("0.05    1*")
+}
+
 test "a cell that differs from the baseline is marked, and says what it was" {
   screen = screen_after("{down}>")
   expect screen.contains("10.05  201*") and screen.contains("(#201), baseline 10.00 bar (#200)")
@@ -206,6 +224,8 @@ test "a number's first character is never lost" {
 
 test "? lists the keys and the marks" {
   expect screen_after("?").contains("insert a pedal point")
+  expect screen_after("?").contains("x  X        remove the cursor's pedal point, its speed point")
+  expect screen_after("?").contains("v  V        move the cursor's pedal point, its speed point")
   expect screen_after("?").contains("* not as in baseline")
   expect not screen_after("?{escape}").contains("insert a pedal point")
 }
@@ -219,7 +239,7 @@ const numbers: List<Text> = [
 
 const changes: List<Text> = [">", "<", "*1.5\r", "*0\r", "m", "M", "u", "u", "U", "r", "r"]
 const insertions: List<Text> = ["i", "I", "i15\r", "i100\r", "I255.5\r"]
-const respacings: List<Text> = ["x", "X"]
+const respacings: List<Text> = ["x", "X", "v", "V", "v5\r", "V200\r"]
 const modes: List<Text> = ["p", "n", "d", "?", "q", escape, escape]
 const gestures: List<Text> = moves + numbers + changes + insertions + respacings + modes
 
