@@ -33,12 +33,13 @@ A report.txt is the editor's own just when its first line is `Brake calibration 
 If the editor is interrupted, as by a hangup, it keeps your changes in a new `unsaved-N.json`, numbered after the highest in the folder. The opening screen tells you of such files for as long as they're there, and names the highest. To carry on from one, quit and rename it to table.json. The editor never loads, changes or removes them by itself.
 
 ## The table's file
-For your own controller, copy [examples/baseline.json](examples/baseline.json) and change it. Every number in it is a stored integer, apart from `step`.
+For your own controller, copy [examples/baseline.json](examples/baseline.json) and change it. Every number in it is a stored integer, apart from `step` and `max_points`.
 
 - A scale gives the `unit`, the amount of one `step` (with up to ten places), and the `min` and `max` that can be stored (in up to 32 bits, signed or not). An amount is its integer times the step.
 - `cells` has a row for each pedal point, and a column for each speed point.
 - An axis's `jump_limit` lets pressure change by `rise` steps for each `run` steps along that axis. Anything steeper is flagged.
-- A reviewed table is saved with a `review_seal`, which is the SHA-256 of the file that the editor would write for the same values without the mark. So it covers the units, steps, ranges, axis points, jump limits and cells, but not spacing, the order of fields or how a number is spelled. If it's missing, as in files from before there were seals, or doesn't match, the table opens as not reviewed and the editor says why. **The seal guards against accidents, not forgery,** since anyone can work one out.
+- An axis may have `max_points`, a whole number of at least 2, which is the controller's room for its points. Without it there's no limit.
+- A reviewed table is saved with a `review_seal`, which is the SHA-256 of the file that the editor would write for the same values without the mark. So it covers the units, steps, ranges, axis points, jump limits, room and cells, but not spacing, the order of fields or how a number is spelled. If it's missing, as in files from before there were seals, or doesn't match, the table opens as not reviewed and the editor says why. **The seal guards against accidents, not forgery,** since anyone can work one out.
 
 ## What's proved
 **The table**

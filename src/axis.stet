@@ -9,10 +9,15 @@ pub data JumpLimit { rise: Stored, run: Stored }
 
 pub JumpLimit is Json
 
+pub type MaxPoints = Int where it >= 2, "must be at least 2"
+
 pub type Axis {
   pub readonly scale: Scale,
   pub readonly points: List<Stored>,
   pub readonly jump_limit: JumpLimit,
+  // The controller's room, or none for no limit. An axis may go beyond it while it's being
+  // re-spaced.
+  pub readonly max_points: MaxPoints?,
 }
   claim @points.size >= 2
   claim is_rising(@points)
@@ -43,13 +48,21 @@ pub spec fn is_rising(points: [Stored]) -> Bool {
   }
 }
 
-pub fn Axis.new(take scale: Scale, points: [Stored], jump_limit: JumpLimit) -> Axis {
+pub fn Axis.new(
+  take scale: Scale,
+  points: [Stored],
+  jump_limit: JumpLimit,
+  max_points: MaxPoints? = none,
+) -> Axis {
   claim succeeds
     == (points.size >= 2
       and is_rising(points)
       and every point in points { scale.min <= point <= scale.max })
   claim if succeeds {
-    result.points == points and result.scale == scale and result.jump_limit == jump_limit
+    result.points == points
+      and result.scale == scale
+      and result.jump_limit == jump_limit
+      and result.max_points == max_points
   }
 
   if points.size < 2 { fail AxisError.too_few_points }
@@ -58,7 +71,7 @@ pub fn Axis.new(take scale: Scale, points: [Stored], jump_limit: JumpLimit) -> A
     if at > 0 and points[at - 1] >= point { fail AxisError.not_rising(points[at - 1], point) }
   }
 
-  Axis { scale, points: copy points, jump_limit }
+  Axis { scale, points: copy points, jump_limit, max_points }
 }
 
 pub fn Axis.size(self) -> Size { @points.size }
@@ -90,17 +103,22 @@ pub fn Axis.place_for(self, point: Stored) -> Size {
   @points.partition_point(other => other < point)
 }
 
-pub spec fn Axis.has_room_for(self, point: Int) -> Bool {
+// Says that two axes differ in their points at most.
+pub spec fn Axis.has_same_settings(self, other: Axis) -> Bool {
+  @scale == other.scale and @jump_limit == other.jump_limit and @max_points == other.max_points
+}
+
+pub spec fn Axis.can_insert(self, point: Int) -> Bool {
   @scale.min <= point <= @scale.max and every other in @points { other != point }
 }
 
 pub fn Axis.with_point(self, point: Stored) -> Axis {
-  claim succeeds == @has_room_for(point)
+  claim succeeds == @can_insert(point)
   claim if succeeds {
     result.points == @points[..@place_for(point)] + [point] + @points[@place_for(point)..]
   }
 
-  claim if succeeds { result.scale == @scale and result.jump_limit == @jump_limit }
+  claim if succeeds { result.has_same_settings(self) }
 
   if @index_of(point) is some(index) { fail AxisError.duplicate(@label(index)) }
   var points = @points
@@ -112,7 +130,7 @@ pub fn Axis.without_point(self, index: Size) -> Axis {
   require index < @points.size
   claim succeeds == (@points.size > 2)
   claim if succeeds { result.points == @points[..index] + @points[index + 1..] }
-  claim if succeeds { result.scale == @scale and result.jump_limit == @jump_limit }
+  claim if succeeds { result.has_same_settings(self) }
 
   if @points.size <= 2 { fail AxisError.too_few_points }
   var points = @points

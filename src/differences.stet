@@ -1,6 +1,6 @@
 // How a table differs from its baseline. Cells are matched by their axis points and not by their
 // indexes, so an inserted point doesn't make the cells after it look changed.
-import ./axis { Axis, JumpLimit }
+import ./axis { Axis, JumpLimit, MaxPoints }
 import ./block { Cell }
 import ./calibration { Calibration }
 import ./scale { Stored }
@@ -9,6 +9,7 @@ pub type AxisChange =
   | inserted(Stored)
   | removed(Stored)
   | jump_limit(was: JumpLimit, now: JumpLimit)
+  | room(was: MaxPoints?, now: MaxPoints?)
 
 // Stored integers can only be compared if they mean the same in both tables.
 pub fn is_comparable(baseline: Calibration, map: Calibration) -> Bool {
@@ -100,6 +101,7 @@ pub fn axis_changes(before: Axis, after: Axis) -> List<AxisChange> {
       :inserted(point) => after.points.has(point) and not before.points.has(point)
       :removed(point) => before.points.has(point) and not after.points.has(point)
       :jump_limit(was, now) => was == before.jump_limit and now == after.jump_limit and was != now
+      :room(was, now) => was == before.max_points and now == after.max_points and was != now
     }
   }
 
@@ -109,6 +111,10 @@ pub fn axis_changes(before: Axis, after: Axis) -> List<AxisChange> {
     + points_only_in(before, after).map(point => AxisChange.removed(point))
   if before.jump_limit != after.jump_limit {
     changes.push(:jump_limit(before.jump_limit, after.jump_limit))
+  }
+
+  if before.max_points != after.max_points {
+    changes.push(:room(before.max_points, after.max_points))
   }
 
   changes

@@ -18,7 +18,7 @@ pub spec fn closest_on(axis: Axis, point: Stored) -> Stored {
 }
 
 pub fn add_pedal_point(map: Calibration, point: Stored) -> Calibration {
-  claim succeeds == map.pedal.has_room_for(point)
+  claim succeeds == map.pedal.can_insert(point)
   claim if succeeds {
     at = map.pedal.place_for(point)
     result.pedal == map.pedal.with_point(point)
@@ -59,7 +59,7 @@ pub fn add_pedal_point(map: Calibration, point: Stored) -> Calibration {
 }
 
 pub fn add_speed_point(map: Calibration, point: Stored) -> Calibration {
-  claim succeeds == map.speed.has_room_for(point)
+  claim succeeds == map.speed.can_insert(point)
   claim if succeeds {
     at = map.speed.place_for(point)
     result.speed == map.speed.with_point(point)

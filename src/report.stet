@@ -1,6 +1,6 @@
 // The report of a table's differences from its baseline.
 import unicode
-import ./axis { Axis, JumpLimit }
+import ./axis { Axis, JumpLimit, MaxPoints }
 import ./block { Cell }
 import ./calibration { Calibration }
 import ./differences
@@ -71,7 +71,12 @@ fn axis_lines(name: Str, before: Axis, after: Axis, pressure: Scale) -> List<Tex
     :jump_limit(was, now) =>
       "Changed the {name} jump limit from {limit_text(was, before.scale, pressure)}"
         + " to {limit_text(now, after.scale, pressure)}"
+    :room(was, now) => "Changed the {name} room from {room_text(was)} to {room_text(now)}"
   })
+}
+
+fn room_text(max_points: MaxPoints?) -> Text {
+  if max_points is some(most) { "{most} points" } else { "no limit" }
 }
 
 fn limit_text(limit: JumpLimit, along: Scale, pressure: Scale) -> Text {

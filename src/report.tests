@@ -114,6 +114,17 @@ test "it lists what was changed outside the editor" {
   expect report.contains("pedal jump limit from 0.25 bar per 0.1 mm to 2.50 bar per 0.1 mm")
 }
 
+test "a room that isn't the baseline's is an axis change" {
+  baseline = samples.with_room(samples.small(), pedal: 8, speed: 6)
+  expect body(baseline, baseline).contains("Axis changes: 0")
+  expect body(baseline, samples.with_room(baseline, pedal: 7, speed: none)).contains("""
+    Axis changes: 2
+      Changed the pedal room from 8 points to 7 points
+      Changed the speed room from 6 points to no limit
+    """)
+  expect body(samples.small(), baseline).contains("speed room from no limit to 6 points")
+}
+
 test "the baseline and the report are enough to rebuild the table" (
   before: samples.Sketch,
   after: samples.Sketch,

@@ -40,13 +40,12 @@ pub fn remove_point(map: Calibration, direction: Direction, index: Size) -> Cali
 pub fn move_point(map: Calibration, direction: Direction, index: Size, to: Stored) -> Calibration {
   require index < map.axis(direction).size()
   spec side = map.axis(direction)
-  claim succeeds == (side.has_room_for(to) and side.is_between_neighbors(index, to))
+  claim succeeds == (side.can_insert(to) and side.is_between_neighbors(index, to))
   claim if succeeds { result.pressure == map.pressure and not result.is_reviewed }
   claim if succeeds {
     moved = result.axis(direction)
     moved.points == side.points[..index] + [to] + side.points[index + 1..]
-      and moved.scale == side.scale
-      and moved.jump_limit == side.jump_limit
+      and moved.has_same_settings(side)
   }
 
   claim if succeeds and direction is :pedal {

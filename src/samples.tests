@@ -1,5 +1,5 @@
 // Tables for other tests to work on.
-import ./axis { Axis, JumpLimit }
+import ./axis { Axis, JumpLimit, MaxPoints }
 import ./calibration { Calibration }
 import ./scale { Scale, Stored }
 
@@ -20,6 +20,18 @@ pub fn with_cells(take cells: List<List<Stored>>) -> Calibration {
 pub fn small() -> Calibration {
   with_cells([[0, 0, 0], [200, 220, 260], [500, 540, 600], [1200, 1300, 1400]])
 }
+
+pub fn with_room(map: Calibration, pedal: MaxPoints?, speed: MaxPoints?) -> Calibration {
+  Calibration.new(
+    Axis.new(map.pedal.scale, map.pedal.points, map.pedal.jump_limit, pedal),
+    Axis.new(map.speed.scale, map.speed.points, map.speed.jump_limit, speed),
+    map.pressure,
+    map.cells,
+  )
+}
+
+// A Sketch's axis may be within this room, or beyond it.
+pub type Room = Int where 2 <= it <= 8
 
 // A table of any shape, for tests with generated inputs. Each axis is given by the gaps between its
 // points, and `values` are repeated to fill the cells.

@@ -2,11 +2,18 @@
 import codec
 import json { Json }
 import sha256
-import ./axis { Axis, JumpLimit }
+import ./axis { Axis, JumpLimit, MaxPoints }
 import ./calibration { Calibration }
 import ./scale { Scale, Stored }
 
-data SavedAxis is Json { scale: Scale, points: List<Stored>, jump_limit: JumpLimit }
+data SavedAxis {
+  scale: Scale,
+  points: List<Stored>,
+  jump_limit: JumpLimit,
+  max_points: MaxPoints? = none,
+}
+
+SavedAxis is Json { null_is_none = false }
 
 data SavedTable {
   pedal: SavedAxis,
@@ -31,7 +38,10 @@ Invalid is Shown {
 }
 
 spec fn SavedAxis.describes(self, axis: Axis) -> Bool {
-  @scale == axis.scale and @points == axis.points and @jump_limit == axis.jump_limit
+  @scale == axis.scale
+    and @points == axis.points
+    and @jump_limit == axis.jump_limit
+    and @max_points == axis.max_points
 }
 
 pub fn decode(contents: [u8]) -> Decoded {
@@ -67,7 +77,7 @@ pub fn decode(contents: [u8]) -> Decoded {
 }
 
 fn decode_axis(name: Str, saved: SavedAxis) -> Axis {
-  Axis.new(saved.scale, saved.points, saved.jump_limit) catch e {
+  Axis.new(saved.scale, saved.points, saved.jump_limit, saved.max_points) catch e {
     fail Invalid { reason: "{name}: {e}" }
   }
 }
@@ -102,11 +112,12 @@ fn encode_with_seal(map: Calibration, seal: Text?) -> Text {
 }
 
 fn encode_axis(axis: Axis) -> Text {
+  room = if axis.max_points is some(most) { ",\n    \"max_points\": {most}" } else { "" }
   """
     \{
         "scale": {encode_scale(axis.scale)},
         "points": {encode_row(axis.points, 0)},
-        "jump_limit": \{"rise": {axis.jump_limit.rise}, "run": {axis.jump_limit.run}}
+        "jump_limit": \{"rise": {axis.jump_limit.rise}, "run": {axis.jump_limit.run}}{room}
       }
     """
 }

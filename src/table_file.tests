@@ -33,6 +33,18 @@ test "a file that breaks a rule is refused, with the reason" {
   expect refusal("bar", `\u001b[2J`).contains("control characters")
 }
 
+test "each axis's room is saved" (pedal: MaxPoints?, speed: MaxPoints?) {
+  map = samples.with_room(samples.small(), pedal, speed)
+  expect decode(encode(map)).map == map
+}
+
+test "max_points is a whole number of at least 2, and nothing else" {
+  expect refusal(`"points"`, `"max_points": 2, "points"`) == "accepted"
+  wrong = each("1", "0", "-8", "2.5", "8.0", `"8"`, "null", "true", "[8]")
+  expect refusal(`"points"`, "\"max_points\": {wrong}, \"points\"")
+    .starts_with("pedal.max_points: ")
+}
+
 test "a field that saving would lose is refused" {
   expect refusal(`"cells"`, `"note": 1, "cells"`).contains("note")
 }
@@ -60,6 +72,19 @@ test "the review mark is kept, but a file can't claim one for a table with a rev
 test "seals that have been saved still match" {
   expect seal_of(decode(example).map)
     == "4f94960b178757c9be503b7acf8a7700d91ae43282e4a6451ba61bade7426038"
+}
+
+test "the seal covers a room that's changed, taken away or added" {
+  var map = samples.with_room(samples.small(), pedal: 8, speed: none)
+  map.mark_reviewed()
+  expect decode(encode(map)).map == map
+
+  (piece, replacement) = each(
+    (`"max_points": 8`, `"max_points": 9`),
+    (",\n    \"max_points\": 8", ""),
+    (`"rise": 2, "run": 1}`, `"rise": 2, "run": 1}, "max_points": 8`),
+  )
+  expect decode(encode(map).replace(piece, replacement)).dropped_mark == :wrong_seal
 }
 
 test "a mark with no seal or the wrong one is dropped, even from a table with a reversal" {
