@@ -38,7 +38,7 @@ For your own controller, copy [examples/baseline.json](examples/baseline.json) a
 - A scale gives the `unit`, the amount of one `step` (with up to ten places), and the `min` and `max` that can be stored (in up to 32 bits, signed or not). An amount is its integer times the step.
 - `cells` has a row for each pedal point, and a column for each speed point.
 - An axis's `jump_limit` lets pressure change by `rise` steps for each `run` steps along that axis. Anything steeper is flagged.
-- An axis may have `max_points`, a whole number of at least 2, which is the controller's room for its points. Without it there's no limit.
+- An axis may have `max_points`, a whole number of at least 2, which is the controller's room for its points. Without it there's no limit. You may insert beyond it, since inserting before removing loses less. Such a table opens and saves, but the screen and the report say that it's over, and it can't be marked as reviewed.
 - A reviewed table is saved with a `review_seal`, which is the SHA-256 of the file that the editor would write for the same values without the mark. So it covers the units, steps, ranges, axis points, jump limits, room and cells, but not spacing, the order of fields or how a number is spelled. If it's missing, as in files from before there were seals, or doesn't match, the table opens as not reviewed and the editor says why. **The seal guards against accidents, not forgery,** since anyone can work one out.
 
 ## What's proved

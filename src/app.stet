@@ -143,8 +143,8 @@ pub fn App.flag_at_cursor(self, found: [flags.Flag]) -> Size? {
 // Steep jumps don't prevent a review, so the notice points them out.
 pub fn App.toggle_review(edit self) {
   claim @map.has_same_values(old @map)
-  claim @map.is_reviewed == (not (old @map).is_reviewed and @map.has_no_reversal())
-  claim (@notice is some(:refused(_))) == not @map.has_no_reversal()
+  claim @map.is_reviewed == (not (old @map).is_reviewed and @map.can_be_reviewed())
+  claim (@notice is some(:refused(_))) == not @map.can_be_reviewed()
 
   var map = @map.value
   if map.is_reviewed {

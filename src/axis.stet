@@ -108,6 +108,10 @@ pub spec fn Axis.has_same_settings(self, other: Axis) -> Bool {
   @scale == other.scale and @jump_limit == other.jump_limit and @max_points == other.max_points
 }
 
+pub spec fn Axis.fits_its_room(self) -> Bool {
+  if @max_points is some(most) { @points.size <= most } else { true }
+}
+
 pub spec fn Axis.can_insert(self, point: Int) -> Bool {
   @scale.min <= point <= @scale.max and every other in @points { other != point }
 }

@@ -15,6 +15,7 @@ pub type Calibration {
   claim has_shape(@cells, @pedal.points.size, @speed.points.size)
   claim is_in_range(@cells, @pressure)
   claim if @is_reviewed { never_falls(@cells, @speed.points.size) }
+  claim if @is_reviewed { @pedal.fits_its_room() and @speed.fits_its_room() }
 
 pub type Direction = pedal | speed
 
@@ -30,6 +31,12 @@ Reversal is Shown {
   fn text(self) -> Text {
     "pressure falls with more pedal at {@place}, so this can't be marked as reviewed"
   }
+}
+
+pub data OverRoom { excess: Text }
+
+OverRoom is Shown {
+  fn text(self) -> Text { "{@excess}, so this can't be marked as reviewed" }
 }
 
 pub spec fn has_shape(cells: [List<Stored>], rows: Int, columns: Int) -> Bool {
@@ -88,6 +95,24 @@ pub fn Calibration.place(self, cell: Cell) -> Text {
 
 pub spec fn Calibration.has_no_reversal(self) -> Bool { never_falls(@cells, @speed.points.size) }
 
+pub spec fn Calibration.can_be_reviewed(self) -> Bool {
+  @has_no_reversal() and @pedal.fits_its_room() and @speed.fits_its_room()
+}
+
+// As in "9 pedal points, room for 8", or none if the controller has room for both axes.
+pub fn Calibration.excess_points(self) -> Text? {
+  claim (result is none) == (@pedal.fits_its_room() and @speed.fits_its_room())
+
+  (pedal, speed) = (excess_on("pedal", @pedal), excess_on("speed", @speed))
+  if pedal is some(first) and speed is some(second) { return "{first}; {second}" }
+  pedal else speed
+}
+
+fn excess_on(name: Str, side: Axis) -> Text? {
+  most = try side.max_points
+  if side.size() > most { "{side.size()} {name} points, room for {most}" } else { none }
+}
+
 // Says that two tables differ in their review marks at most.
 pub spec fn Calibration.has_same_values(self, other: Calibration) -> Bool {
   @pedal == other.pedal
@@ -97,10 +122,11 @@ pub spec fn Calibration.has_same_values(self, other: Calibration) -> Bool {
 }
 
 pub fn Calibration.mark_reviewed(edit self) {
-  claim succeeds == @has_no_reversal()
+  claim succeeds == @can_be_reviewed()
   claim if succeeds { @is_reviewed } else { self == old self }
   claim @has_same_values(old self)
 
+  if @excess_points() is some(excess) { fail OverRoom { excess } }
   for row in 1..@pedal.size() {
     for column in 0..@speed.size() {
       if @cells[row][column] < @cells[row - 1][column] {

@@ -27,3 +27,14 @@ test "a fall of one step in any cell prevents a review" {
   expect falling.mark_reviewed() fails Reversal { .. }
   expect not falling.is_reviewed
 }
+
+test "a table can be reviewed just if both axes are within their room" {
+  (pedal, speed) = (each(3..=5), each(2..=4))
+  var map = samples.with_room(samples.small(), pedal, speed)
+  if pedal >= 4 and speed >= 3 {
+    map.mark_reviewed()
+  } else {
+    expect map.mark_reviewed() fails OverRoom { .. }
+    expect not map.is_reviewed
+  }
+}

@@ -80,8 +80,8 @@ fn find_kind(map: Calibration, kind: Kind) -> List<Flag> {
   found
 }
 
-// The count on the screen never disagrees with `r`.
-pub proof fn no_reversal_is_counted_just_when_it_can_be_reviewed(map: Calibration) {
+// The count on the screen never disagrees with the test for reversals that `r` makes.
+pub proof fn no_reversal_is_counted_just_when_there_is_none(map: Calibration) {
   claim (find(map).count(flag => flag.kind is :reversal) == 0) == map.has_no_reversal()
 
   prove every row in 1..map.pedal.points.size {

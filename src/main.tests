@@ -371,11 +371,12 @@ test "a dropped mark, a missing report and rescued work are all told of at once"
   })
 }
 
-// It's taller than the screen, and its flags and the line about its first cell all wrap.
+// It's taller than the screen and beyond its room, and its flags and the line about its first cell
+// all wrap.
 fn crowded_table(first: Int) -> Text {
   scale = `{"unit": "km/h", "step": 99.0009765625, "min": 0, "max": 4000000000}`
   points = List.filled_by(30, at => 3_000_000_000 + at)
-  axis = "\{\"scale\": {scale}, \"points\": {points}, \"jump_limit\": \{\"rise\": 0, \"run\": 1}}"
+  axis = "\{\"scale\": {scale}, \"points\": {points}, \"jump_limit\": \{\"rise\": 0, \"run\": 1}, \"max_points\": 29}"
   cells = List.filled_by(30, row => List.filled(30, first - row))
   "\{\"pedal\": {axis}, \"speed\": {axis}, \"pressure\": {scale}, \"cells\": {cells}, \"reviewed\": true}"
 }
@@ -392,6 +393,7 @@ test "all that's said on opening can be read at 80 by 24, however full the scree
     press(editor, "", "not reviewed")
     shown = screen(editor).words().list().join("")
     for sentence in [
+      "30 pedal points, room for 29; 30 speed points, room for 29",
       "The baseline's review mark was dropped: its seal is missing.",
       "table.json's review mark was dropped: its seal is missing.",
       "report.txt is missing or out of date. Press s to write it.",

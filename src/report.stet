@@ -48,7 +48,9 @@ pub fn text(baseline: Baseline, map: Calibration) -> Text {
     The table is {review_state(map)}, and the baseline is {review_state(baseline.map)}.
 
     """
+  room = if map.excess_points() is some(excess) { "The table has {excess}.\n" } else { "" }
   heading
+    + room
     + section("Flags: {flags.summary(found)}", found.map(flag => flag.describe(map)))
     + section("Axis changes: {axes.size}", axes)
     + section("Cells that differ: {cells.size}", differing_lines(baseline.map, map, cells))

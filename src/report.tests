@@ -125,6 +125,13 @@ test "a room that isn't the baseline's is an axis change" {
   expect body(samples.small(), baseline).contains("speed room from no limit to 6 points")
 }
 
+test "it says when the table is beyond its own room, whatever the baseline's is" {
+  over = samples.with_room(samples.small(), pedal: 3, speed: 2)
+  expect body(samples.small(), over).lines()[1]
+    == "The table has 4 pedal points, room for 3; 3 speed points, room for 2."
+  expect not body(over, samples.small()).contains("room for")
+}
+
 test "the baseline and the report are enough to rebuild the table" (
   before: samples.Sketch,
   after: samples.Sketch,

@@ -69,6 +69,14 @@ test "the review mark is kept, but a file can't claim one for a table with a rev
   }
 }
 
+test "a file beyond its room opens, unless it has a mark that counts" {
+  over = encode(samples.with_room(samples.small(), pedal: none, speed: 2))
+  expect decode(over.replace("false", "true")).dropped_mark == :no_seal
+  expect decode(sealed(over)) fails Invalid {
+    reason: "reviewed: 3 speed points, room for 2, so this can't be marked as reviewed",
+  }
+}
+
 test "seals that have been saved still match" {
   expect seal_of(decode(example).map)
     == "4f94960b178757c9be503b7acf8a7700d91ae43282e4a6451ba61bade7426038"

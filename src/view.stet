@@ -19,6 +19,10 @@ pub fn show(edit app: App) {
   ui.with_size((columns, rows) => {
     found = flags.find(app.map)
     title_line(app, found)
+    if app.map.excess_points() is some(excess) {
+      ui.text(excess, style: Style { color: :red, bold: true })
+    }
+
     if app.shown_report is some(lines) {
       report_panel(lines, app.report_column)
     } else {

@@ -2,6 +2,7 @@ import ./axis { Axis, JumpLimit }
 import ./bench { Bench, down, end, escape, home, left, page_down, right, shift_down, up }
 import ./calibration { Calibration }
 import ./report
+import ./response_change
 import ./samples
 import ./scale { Scale, Step, Stored }
 
@@ -194,6 +195,17 @@ test "moving a point to where it is keeps the mark, the block and what can be re
   expect screen.contains("Block of 12 cells") and bench.press("U").contains("0.05    1*")
 }
 
+test "a table beyond its room says so, and can't be reviewed until it fits" {
+  var bench = Bench.new(samples.with_room(samples.small(), pedal: 4, speed: 3))
+  expect not bench.press("r").contains("room for")
+  expect bench.press("i5\rI5\r{down}").lines()[1].trim()
+    == "5 pedal points, room for 4; 4 speed points, room for 3"
+  expect bench.press("xr").contains("Refused: 4 speed points, room for 3, so this can't be marked")
+
+  fitting = bench.press("Xr")
+  expect fitting.contains("REVIEWED") and not fitting.contains("room for")
+}
+
 test "a cell that differs from the baseline is marked, and says what it was" {
   screen = screen_after("{down}>")
   expect screen.contains("10.05  201*") and screen.contains("(#201), baseline 10.00 bar (#200)")
@@ -264,9 +276,11 @@ test "the rules hold whatever is typed, on a screen of any size" (
 test "the rules hold whatever is typed, on a table of any shape" (
   sketch: samples.Sketch,
   is_rising: Bool,
+  room: (samples.Room?, samples.Room?),
   choices: Gestures,
 ) {
-  expect_rules_to_hold(if is_rising { sketch.build_rising() } else { sketch.build() }, choices)
+  map = if is_rising { sketch.build_rising() } else { sketch.build() }
+  expect_rules_to_hold(samples.with_room(map, room.0, room.1), choices)
 }
 
 fn expect_rules_to_hold(start: Calibration, choices: [u8], size: (Int, Int) = (80, 24)) {
@@ -278,6 +292,9 @@ fn expect_rules_to_hold(start: Calibration, choices: [u8], size: (Int, Int) = (8
     (app, map) = (bench.app, bench.app.map)
     expect app.selection().bottom < map.pedal.size() and app.selection().right < map.speed.size()
     expect not (map.is_reviewed and has_reversal(map))
+    is_over =
+      [map.pedal, map.speed].any(side => side.max_points is some(most) and side.size() > most)
+    expect not (map.is_reviewed and is_over)
     if app.notice is some(:refused(_)) { expect map == before }
     if map.is_reviewed and map != before { expect gesture is "r" | "u" | "U" }
     if app.probe is some(at) { expect response.is_inside(map, at) }
@@ -351,6 +368,25 @@ test "at 80 by 24, all that's said can be read, whatever the steps and ranges" (
   for _ in 0..12 { seen += bench.press("{right}{home}") + bench.press(end) }
   words = Set.of(seen.replace("│", " ").replace("┃", " ").words().map(word => "{word}"))
   for word in report.text(bench.app.baseline, bench.app.map).words() { expect words.has(word) }
+}
+
+test "at 80 by 24, a move's whole outcome can be read below a tall table that's beyond its room" (
+  step: UsualStep,
+) {
+  unit = Scale { unit: "km/h", step, min: -(1 << 31), max: (1 << 32) - 1 }
+  points: List<Stored> = List.filled_by(30, at => 4_000_000_000 + 10 * at)
+  side = Axis.new(unit, points, JumpLimit { rise: 0, run: 1 }, max_points: 29)
+  cells: List<List<Stored>> = List.filled_by(30, row => {
+    List.filled_by(30, column => if (row + column) % 2 == 0 { unit.min } else { unit.max })
+  })
+
+  before = Calibration.new(side, side, unit, cells)
+  var bench = Bench.new(before)
+  screen = prose(bench.press("v#{unit.min}\r"))
+  said = response_change.lines(before, bench.app.map)
+  expect said.size == 3 and said.all(line => screen.contains(line) and not line.contains("none"))
+  expect screen.contains("Moved the pedal point from {side.label(0)} to {unit.both(unit.min)}.")
+  expect screen.contains("30 pedal points, room for 29; 30 speed points, room for 29")
 }
 
 const number_bytes = ascii_set("0123456789.")
