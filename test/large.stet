@@ -20,9 +20,18 @@ fn main() {
   editor.press("i7\rI7\r", "Inserted a column")
   editor.press("0\r", "1 reversal")
   editor.press("urs", "Saved table.json")
-  editor.quit()
 
   if not io.read_text("work/report.txt").contains("Cells that differ: 90601") {
     panic("the report is wrong")
+  }
+
+  // Each pair removes the new point, and then one of the baseline's.
+  editor.press("xxXX", "Removed the speed point 10.0 u")
+  editor.press("v12\rV12\r", "Moved the speed point from 15.0 u")
+  editor.press("s", "Saved table.json")
+  editor.quit()
+
+  if not io.read_text("work/report.txt").contains("Cells removed: 1196") {
+    panic("the report of the re-spaced table is wrong")
   }
 }
