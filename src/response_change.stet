@@ -19,9 +19,17 @@ fn shared_points(before: Axis, after: Axis) -> List<Stored> {
   claim every point: Stored { result.has(point) == is_shared_point(before, after, point) }
   claim axis.is_rising(result)
 
-  var points = (before.points + after.points).sorted()
+  (low, high) = (max(before.first(), after.first()), min(before.last(), after.last()))
+  merged(before.points, after.points).filter(point => low <= point <= high)
+}
+
+fn merged(first: [Stored], second: [Stored]) -> List<Stored> {
+  claim every point: Stored { result.has(point) == (first.has(point) or second.has(point)) }
+  claim axis.is_rising(result)
+
+  var points = (first + second).sorted()
   points.dedup()
-  points.filter(point => before.covers(point) and after.covers(point))
+  points
 }
 
 fn change_at(before: Calibration, after: Calibration, at: Position) -> Int {
@@ -30,17 +38,72 @@ fn change_at(before: Calibration, after: Calibration, at: Position) -> Int {
   pressure_at(after, at) - pressure_at(before, at)
 }
 
+spec fn is_crossing(before: Calibration, after: Calibration, at: Position) -> Bool {
+  is_shared_point(before.pedal, after.pedal, at.pedal)
+    and is_shared_point(before.speed, after.speed, at.speed)
+}
+
+// Says that the response really moved that far there. The sign is 1 for a rise, and -1 for a fall.
+spec fn is_real(peak: Peak?, sign: Int, before: Calibration, after: Calibration) -> Bool {
+  Peak { change, at } = peak else return true
+  is_crossing(before, after, at) and change == change_at(before, after, at) and change * sign > 0
+}
+
+// Says that a change elsewhere is smaller than the peak, or loses a tie with it.
+spec fn is_unbeaten(peak: Peak?, sign: Int, change: Int, at: Position) -> Bool {
+  best = peak else return change * sign <= 0
+  is_first = best.at.pedal < at.pedal or (best.at.pedal == at.pedal and best.at.speed <= at.speed)
+  change * sign < best.change * sign or (change == best.change and is_first)
+}
+
+spec fn Peaks.allow(self, change: Int, at: Position) -> Bool {
+  is_unbeaten(@rise, 1, change, at) and is_unbeaten(@fall, -1, change, at)
+}
+
+spec fn Peaks.has_one_at(self, at: Position) -> Bool { @rise?.at == at or @fall?.at == at }
+
 // Returns the largest rise and fall where the two tables' points cross, or none if they share no
 // position.
 pub fn largest(before: Calibration, after: Calibration) -> Peaks? {
+  claim if result is some(found) {
+    is_real(found.rise, 1, before, after) and is_real(found.fall, -1, before, after)
+  }
+
+  claim every at: Position {
+    if is_crossing(before, after, at) {
+      result is some(found) and found.allow(change_at(before, after, at), at)
+    }
+  }
+
   pedals = shared_points(before.pedal, after.pedal)
   speeds = shared_points(before.speed, after.speed)
   if pedals.is_empty() or speeds.is_empty() { return none }
 
   // In this order, a tie stays with the lowest pedal travel, and then the lowest speed.
   var peaks = Peaks {}
-  for pedal in pedals {
-    for speed in speeds {
+  for row, pedal in pedals {
+    invariant is_real(peaks.rise, 1, before, after) and is_real(peaks.fall, -1, before, after)
+    invariant every at: Position {
+      is_passed = pedals[..row].has(at.pedal) and speeds.has(at.speed)
+      if is_passed {
+        peaks.allow(change_at(before, after, at), at)
+      } else {
+        not peaks.has_one_at(at)
+      }
+    }
+
+    for column, speed in speeds {
+      invariant is_real(peaks.rise, 1, before, after) and is_real(peaks.fall, -1, before, after)
+      invariant every at: Position {
+        is_passed = (pedals[..row].has(at.pedal) and speeds.has(at.speed))
+          or (at.pedal == pedal and speeds[..column].has(at.speed))
+        if is_passed {
+          peaks.allow(change_at(before, after, at), at)
+        } else {
+          not peaks.has_one_at(at)
+        }
+      }
+
       at = Position { pedal, speed }
       change = change_at(before, after, at)
       if change > (peaks.rise?.change else 0) { peaks.rise = Peak { change, at } }
