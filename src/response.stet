@@ -1,5 +1,5 @@
 // The pressure that a table requests between its cells.
-part response_order
+part response_corners, response_order
 
 import ./axis { Axis }
 import ./calibration { Calibration }

@@ -1,7 +1,9 @@
 // How far the response moved from one table to another, whose axis points may differ.
+part response_change_bound
+
 import ./axis { Axis }
 import ./calibration { Calibration }
-import ./response { Position, is_inside, pressure_at }
+import ./response { Bracket, Position, is_inside, pressure_at, side_total }
 import ./scale { Stored }
 
 // `change` is in steps of pressure, and is negative for a fall.
