@@ -3,7 +3,7 @@ part edits_smoothing
 
 import ./axis { Axis }
 import ./block { Block, Cell }
-import ./calibration { Calibration, Direction }
+import ./calibration { Calibration, Direction, has_shape, is_in_range }
 import ./scale { Amount, OutOfRange, Stored, is_nearest, nearest }
 
 pub type Change = set(i128) | add(steps: Int) | multiply(factor: Amount) | smooth(Direction)
@@ -86,6 +86,24 @@ fn proposed(map: Calibration, change: Change, row: Size, column: Size) -> i128 {
   }
 }
 
+// Says that `cells` has the change in the part of the block that comes before a row and a column.
+spec fn is_changed_up_to(
+  cells: [List<Stored>],
+  map: Calibration,
+  block: Block,
+  change: Change,
+  next: (Int, Int),
+) -> Bool {
+  has_shape(cells, map.pedal.points.size, map.speed.points.size)
+    and every row in 0..map.pedal.points.size {
+      every column in 0..map.speed.points.size {
+        is_done = block.has(row, column) and (row < next.0 or (row == next.0 and column < next.1))
+        cells[row][column]
+          == if is_done { proposed(map, change, row, column) } else { map.cells[row][column] }
+      }
+    }
+}
+
 pub fn apply(map: Calibration, block: Block, change: Change) -> Calibration {
   require block.bottom < map.pedal.size(), block.right < map.speed.size()
   claim succeeds == every row in block.top..=block.bottom {
@@ -112,7 +130,15 @@ pub fn apply(map: Calibration, block: Block, change: Change) -> Calibration {
 
   var cells = map.cells
   for row in block.top..block.bottom + 1 {
+    // The rows above are done, and none was refused.
+    invariant is_in_range(cells, map.pressure)
+      and is_changed_up_to(cells, map, block, change, (row, block.left))
+
     for column in block.left..block.right + 1 {
+      // The prover can sometimes find these by itself, but only after a long search.
+      invariant is_in_range(cells, map.pressure)
+        and is_changed_up_to(cells, map, block, change, (row, column))
+
       value = proposed(map, change, row, column)
       cells[row][column] = map.pressure.checked(value) catch reason {
         fail CellOutOfRange { place: map.place(Cell { row, column }), reason }
