@@ -84,6 +84,7 @@ pub fn largest(before: Calibration, after: Calibration) -> Peaks? {
   // In this order, a tie stays with the lowest pedal travel, and then the lowest speed.
   var peaks = Peaks {}
   for row, pedal in pedals {
+    // The peaks are right for the crossings that have been passed.
     invariant is_real(peaks.rise, 1, before, after) and is_real(peaks.fall, -1, before, after)
     invariant every at: Position {
       is_passed = pedals[..row].has(at.pedal) and speeds.has(at.speed)

@@ -19,9 +19,6 @@ pub proof fn response_moved_at_most_a_step_more(
   prove is_crossing(before, after, Position { pedal: down.low, speed: across.low })
   if largest(before, after) is some(peaks) {
     spec (fall, rise) = (peaks.fall?.change else 0, peaks.rise?.change else 0)
-    prove every corner: Position {
-      if is_crossing(before, after, corner) { fall <= change_at(before, after, corner) <= rise }
-    }
 
     corners_bound_the_change(before, after, at, fall, rise)
   }
@@ -71,6 +68,9 @@ proof fn corners_bound_the_change(
   spec was = (side_total(before, down.low, across), side_total(before, down.high, across))
   spec now = (side_total(after, down.low, across), side_total(after, down.high, across))
   mixing_keeps_bounds(down, was, now, fall, rise, across.weight())
+
+  // Each answer is less than a step from its corners' average. Together that's less than two steps,
+  // and a whole number.
   spec answers = (pressure_at(before, at), pressure_at(after, at))
   rounding_adds_a_step(
     answers,
@@ -98,10 +98,6 @@ proof fn side_is_bounded(
 
   spec change = side_total(after, pedal, across) - side_total(before, pedal, across)
   claim fall * across.weight() <= change <= rise * across.weight()
-
-  spec was = (pressure_at(before, slow), pressure_at(before, fast))
-  spec now = (pressure_at(after, slow), pressure_at(after, fast))
-  mixing_keeps_bounds(across, was, now, fall, rise, 1)
 }
 
 proof fn mixing_keeps_bounds(

@@ -106,7 +106,6 @@ proof fn patch_gives_the_answer(map: Calibration, row: Size, column: Size, at: P
     agrees_with_patch_below(beside, used, at.speed, answer)
   }
 
-  prove is_nearest(answer, beside.total(at.pedal, at.speed), beside.area())
   if used_column != column {
     prove used_column == column + 1
     agrees_with_patch_beside(patch, beside, at.pedal, answer)
