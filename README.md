@@ -19,11 +19,21 @@ The first argument is the baseline, which is only read. The second is a folder, 
 | `x` `X` | Remove the cursor's pedal point, or its speed point |
 | `v` `V` | Move that point to a place between its neighbors |
 | `u` `U` | Undo, redo |
-| `p` | Probe. Type a position such as `25 80`, or use the arrows, with Shift for one step |
+| `p` | Probe. Type a position such as `25 80`, or use the arrows, with Shift for one step. It also gives the baseline's response, and the difference |
 | `n` | Go to the next flag |
 | `d` | Show the report, which the arrows scroll |
 | `r` | Mark as reviewed, or take the mark off |
 | `s` `q` `?` | Save, quit, list the keys |
+
+## How far the response moved
+Removing or moving a point can change the response though no remaining cell changes. So afterwards the screen compares the table with the one just before:
+
+    Largest rise: +2.50 bar (#50) at 20.0 mm, 0.0 km/h
+    Largest fall: none
+
+The two are probed wherever a pedal point of either crosses a speed point of either, within what both cover. Between those places, rounding can add one step more. If an axis's ends differ, its old and new span are given too, and **what only one table covers isn't compared.**
+
+The report ends with the baseline's cells that were removed, and the same comparison with the baseline. A report from before it had those sections is out of date, and `s` writes it again.
 
 ## The folder
 `s` asks before it replaces a table.json that has changed since the editor read it, or a report.txt that isn't the editor's own. If both need asking about, neither is touched until you've said yes to both.
@@ -44,7 +54,8 @@ For your own controller, copy [examples/baseline.json](examples/baseline.json) a
 ## What's proved
 **The table**
 - In every table, axis points increase strictly, and every point and cell is within its range.
-- A table that's marked as reviewed has no reversal. Any table without a reversal can be marked, and its interpolated response never falls with more pedal, at any speed.
+- A table that's marked as reviewed has no reversal, and no more points than its room. Any such table can be marked.
+- Without a reversal, the interpolated response never falls with more pedal, at any speed.
 - Interpolation is bilinear, is rounded once to the nearest step, and can't overflow. At axis points it gives the cell exactly.
 - The list of flags has every reversal and steep jump once, and nothing else. Its summary gives the number of each.
 
@@ -52,7 +63,10 @@ For your own controller, copy [examples/baseline.json](examples/baseline.json) a
 - A typed amount is rounded to the nearest step, and so is each cell that's scaled. A `#` integer is taken as it is.
 - A pressure, factor, nudge or smoothing is refused just when its number can't be read, or one of the selected cells would be out of range. Otherwise it's stored in those cells, and no other value changes.
 - Smoothing moves each cell halfway to the line between its two neighbors, to the nearest step, and leaves the ends of the axis alone. It's never refused. Along pedal travel, it puts no reversal in a table that has none.
-- A new axis point is refused just when it can't be read, is out of range or is already there. It keeps every existing cell, scale and jump limit. Its cells are the response that was there, or that at the nearest end. The table then has a reversal just if it had one before.
+- A new axis point is refused just when it can't be read, is out of range or is already there. It keeps every existing cell, scale, jump limit and room. Its cells are the response that was there, or that at the nearest end. The table then has a reversal just if it had one before.
+- Removing a point is refused just when fewer than two would remain. It takes out that point and its cells, and changes no other value.
+- Moving a point is refused just when its new place can't be read, is out of range or isn't strictly between its neighbors. Its cells become the response that was there, or that at the nearest end, and no other value changes. Moving it to where it is leaves the table and its mark as they were.
+- Neither puts a reversal in a table that had none.
 - The probe goes to the position that's typed, to the nearest step, unless that can't be read or is beyond the axes.
 - A refusal leaves the table exactly as it was, with its review mark and its undo history.
 - Every change can be undone. Undo and redo bring back exactly the table that was there.
@@ -60,10 +74,16 @@ For your own controller, copy [examples/baseline.json](examples/baseline.json) a
 
 Apart from those three keys, these proofs begin at the command that a key calls, or at the text in the prompt. They end at the editor's state, before it's drawn.
 
+**The response change**
+- The response really moved by the largest rise and fall, at the places given. It moved no further at any other crossing of the tables' points, and a tie goes to the lowest pedal travel and then the lowest speed.
+- Wherever both tables can be probed, the response never rose or fell by more than one step beyond those, with "none" counting as zero. Tables that have such a place are never said to share no position.
+
+The wording, the spans, and which two tables the screen and the report compare are only tested.
+
 **Files and the report**
 - A table that's read has just the values that are in its JSON. It's reviewed just if the JSON says so and has the seal of those values. That every change of a value changes the seal is only tested.
 - Opening writes nothing, and always looks for rescued work.
-- The lists behind the report have each new or changed cell, inserted or removed point and changed jump limit once, and nothing else. If they're empty, the table differs from the baseline in its review mark at most.
+- The lists behind the report have each new, changed or removed cell, inserted or removed point and changed jump limit or room once, and nothing else. If they're empty, the table differs from the baseline in its review mark at most.
 - A save removes the old report, writes the current table, and then writes that table's report. No step begins unless the last has succeeded, and the save only counts once they all have.
 - A save touches neither file until it has, for each one, either a yes or a check that found it missing or the editor's own. In a question, only `y` gives a yes, and it adds just the file that was asked about. Telling whose a report.txt is, and that each `s` starts with no yes, are only tested.
 - The only other write makes a new file, and can't replace one.
@@ -71,11 +91,11 @@ Apart from those three keys, these proofs begin at the command that a key calls,
 These proofs don't say what text is written for a table or its report, what goes in that new file, or what a crash leaves on the disk. Nor do they keep two editors from replacing each other's work. Another program that writes either file just after a save has checked it can still lose what it wrote.
 
 ## What's only tested
-- Which command each of the other keys calls, typing into the prompt, moving the cursor and the probe, and all that's drawn. Generated sessions on generated tables are compared with a plain model after each action.
+- Which command each of the other keys calls, typing into the prompt, moving the cursor and the probe, which point the cursor is on, dropping the block, and all that's drawn. Generated sessions on generated tables are compared with a plain model after each action.
 - The saved table's text, by reading it back, and that a sound file is opened.
 - That a review mark is dropped when any value in its file is changed, and kept when only the layout is, in the table and the baseline.
-- Which files count as rescued work, and that all the opening warnings can be read together at 80 by 24.
-- The report's text. A test rebuilds generated tables from their reports, and checks each column of the cells and both counts of differences. Its flags, digests and review line are tested on examples.
+- Which files count as rescued work, which number a rescue takes, and that all the opening warnings can be read together at 80 by 24.
+- The report's text. A test rebuilds generated tables from their reports, and checks each column of the cells that differ or were removed, and all three counts. Its flags, digests, review line, room and response change are tested on examples.
 - That the screen's numbers can be read whole at 80 by 24, with generated ranges and steps of up to 100.
 - Saving, with simulated crashes, power cuts and failing disks, and that two editors take turns and ask before one replaces the other's table.
 - Noticing a stale report, and keeping unsaved changes after an interruption, even on a frozen terminal.
