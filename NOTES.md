@@ -1,8 +1,7 @@
 # Notes
 
 ## Open questions about the spec
-- **If two tables share no position, should their spans still be given?** They are, since they show why. "Say that instead" is taken to replace only the rise and the fall.
-- **Should a `max_points` that's spelled `8.0` open?** It's a whole number, but it's refused, as a stored integer spelled that way is. So is one beyond a signed 64-bit integer.
+- **Should `b` mark a table as reviewed when no cell differs, but its axes aren't the baseline's?** The ticket says to mark it once `Cells that differ` is 0. But that count is also 0 when a point was removed, or a jump limit or room was changed. Without the example's 20 mm row it's 0, and the response there is 15% higher. Nobody reviewed those values, so passing on the baseline's mark would break rule 10, and rule 12 too if the table is beyond its room. So there `b` puts the cells back, leaves the mark off and says why. `r` can still mark the table.
 
 ## Rules that must always hold
 1. Whatever I enter is stored as the nearest integer step, and every check looks at those integers.
@@ -18,6 +17,8 @@
 11. Wherever both tables can be probed, the response never rose or fell by more than one step beyond the largest rise or fall given, with "none" counting as zero.
 12. A table with more points than its room is never marked as reviewed.
 13. Moving or removing a point never puts a reversal in a table that had none.
+14. After `b`, unless it's refused, the probe shows no difference from the baseline at any selected cell.
+15. `b` changes no cell outside the selection, and no axis point.
 
 ## Other rules
 - The baseline is a separate file that the engineer names, and that's only read. So a report covers all the work since that baseline, however many sessions it took.
@@ -26,7 +27,7 @@
 - A steep jump is a slope between neighboring cells, up or down, above the limit that the file gives for that axis. It only warns, and doesn't block a review.
 - An amount is rounded before its range is checked, and a tie goes up. It may have an exponent, as in `1e2`. One that needs more than ten places, or is beyond about 922 million, is refused, though a `#` integer reaches the whole range.
 - Equal pressure at two pedal points isn't a reversal. Pressure may fall as speed rises.
-- An edit that changes a stored integer or adds, moves or removes a point takes the review mark off, and undo puts it back.
+- An edit that changes a stored integer or adds, moves or removes a point takes the review mark off, and undo puts it back. The one exception is a `b` that brings back a reviewed baseline.
 - A file's mark counts only if `reviewed` is true and its `review_seal` matches, in the baseline too. A marked file whose seal is missing or doesn't match opens with all its values as not reviewed, even with a reversal. The opening screen says which file it was, and why. Opening writes nothing.
 - A file that breaks a rule isn't opened, and nor is one with an unknown field. That includes a mark that counts on a table with a reversal or beyond its room, a `review_seal` that's neither text nor null, and a stored integer that's spelled `3000.0` or `3e3`.
 - Smoothing moves each cell halfway to the straight line between its two neighbors, as they were before. It reads neighbors outside the block, and never moves the first or last cell along that axis.
@@ -34,10 +35,13 @@
 - Removing a point removes its cells, and is refused if fewer than two points would remain. The cursor goes to the next point, or else the last.
 - A point moves to a place that, once rounded, is in range and strictly between its neighbors. Its cells become the response that was there, and an end point that moves outward keeps its cells. Moving a point to where it is changes nothing, so the block, the mark and what can be redone all stay.
 - A removal or a move changes no other cell, is one step to undo and drops any block. Until the next key, the screen gives the response change against the table as it just was.
-- The response change compares two tables' probe answers wherever a pedal point of either crosses a speed point of either, within what both cover. It gives the largest rise and the largest fall, with a tie going to the lowest pedal travel and then the lowest speed, or says that the tables share no position. It also gives the old and new span of an axis whose ends differ.
+- `b` makes each selected cell the baseline's response at its position, even at a point that was inserted or moved. It's one step to undo, the cursor and the block stay, and the screen counts the cells that changed. If none would, the mark, undo and redo stay as they were.
+- If the baseline doesn't reach a selected cell, `b` is refused, and names the first by lowest pedal travel and then lowest speed.
+- If the baseline is reviewed, and `b` changes a cell and leaves the table with exactly the baseline's values, the table is reviewed too, and the screen says so. Typing those values doesn't bring the mark back.
+- The response change compares two tables' probe answers wherever a pedal point of either crosses a speed point of either, within what both cover. It gives the largest rise and the largest fall, with a tie going to the lowest pedal travel and then the lowest speed, or says that the tables share no position. It also gives the old and new span of an axis whose ends differ, even if they share none.
 - A report ends with the baseline's cells that the table lacks, each beside the table's response there, and then the response change from the baseline.
 - The probe also gives the baseline's response and the difference from it, or says that the baseline doesn't reach there.
-- An axis's room is its `max_points`, a whole number of at least 2. Anything else is refused, even null. Without it there's no limit. The table's own applies, is saved and sealed, and is an axis change if it isn't the baseline's.
+- An axis's room is its `max_points`, a whole number of at least 2. Anything else is refused, even null, `8.0` or a number beyond a signed 64-bit integer. Without it there's no limit. The table's own applies, is saved and sealed, and is an axis change if it isn't the baseline's.
 - A table may go beyond its room, and still opens and saves. The screen and the report's heading say so for as long as it does, and `r` is refused.
 - An axis has at least two points. The probe refuses a position beyond them.
 - A table with flags can be saved, and its report lists them.
