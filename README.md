@@ -15,6 +15,7 @@ The first argument is the baseline, which is only read. The second is a folder, 
 | `>` `<` | Raise or lower by one step |
 | `*` | Scale by a factor, such as `1.05` |
 | `m` `M` | Smooth along pedal travel, or along speed |
+| `b` | Put the cell or the block back to the baseline |
 | `i` `I` | Insert a pedal point, or a speed point |
 | `x` `X` | Remove the cursor's pedal point, or its speed point |
 | `v` `V` | Move that point to a place between its neighbors |

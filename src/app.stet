@@ -11,6 +11,7 @@ import ./report { Baseline }
 import ./respacing
 import ./response { Position }
 import ./response_change
+import ./reverting
 import ./scale { Amount, Scale, Stored }
 import ./workspace { SavedFile }
 
@@ -158,6 +159,8 @@ pub fn App.toggle_review(edit self) {
   @commit(map)
 }
 
+const nothing_changed = "No stored value changed."
+
 pub fn App.change(edit self, change: Change) {
   claim @has_outcome(old self, after_change(old @map, (old self).selection(), change))
 
@@ -177,7 +180,7 @@ fn App.try_change(edit self, change: Change) {
 
   // This keeps the review mark, and leaves nothing to undo.
   if changed.cells == @map.cells {
-    @notice = :done("No stored value changed.")
+    @notice = :done(nothing_changed)
     return
   }
 
@@ -190,6 +193,19 @@ fn App.try_change(edit self, change: Change) {
   }
 
   @commit_edit(changed, what)
+}
+
+pub fn App.put_back(edit self) {
+  reverted = reverting.put_back(@map, @baseline.map, @selection()) catch e { return @refuse("{e}") }
+  count = reverting.count_changed(@map, reverted)
+
+  // This keeps the review mark, and leaves nothing to undo.
+  if count == 0 {
+    @notice = :done(nothing_changed)
+    return
+  }
+
+  @commit_edit(reverted, "Put {count.with_noun("cell", "cells")} back to the baseline")
 }
 
 pub fn App.remove_point(edit self, direction: Direction) {

@@ -10,6 +10,7 @@ const key_guide: List<(Text, Text)> = [
   (">  <", "raise or lower by one step"),
   ("*", "scale by a factor"),
   ("m  M", "smooth along pedal travel, along speed"),
+  ("b", "put the cell or the block back to the baseline"),
   ("i  I", "insert a pedal point, a speed point"),
   ("x  X", "remove the cursor's pedal point, its speed point"),
   ("v  V", "move the cursor's pedal point, its speed point"),

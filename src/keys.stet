@@ -70,6 +70,7 @@ fn editing(edit app: App) {
   if ui.is_pressed(:char('*')) { app.ask(:factor) }
   if ui.is_pressed(:char('m')) { app.change(:smooth(:pedal)) }
   if ui.is_pressed(:char('M')) { app.change(:smooth(:speed)) }
+  if ui.is_pressed(:char('b')) { app.put_back() }
   if ui.is_pressed(:char('i')) { app.ask(:pedal_point) }
   if ui.is_pressed(:char('I')) { app.ask(:speed_point) }
   if ui.is_pressed(:char('x')) { app.remove_point(:pedal) }

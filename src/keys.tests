@@ -41,6 +41,7 @@ type Action =
   | scale(Percent)
   | smooth_pedal
   | smooth_speed
+  | put_back
   | insert_pedal(Point, Spelling)
   | insert_speed(Point, Spelling)
   | remove_pedal
@@ -90,6 +91,7 @@ data Editor {
   pedal: Scale,
   speed: Scale,
   pressure: Scale,
+  baseline: Table,
   now: Place,
   past: List<Place> = [],
   future: List<Place> = [],
@@ -108,6 +110,7 @@ fn Editor.keys_for(self, action: Action) -> Text {
     :scale(percent) => "*{(F64(percent) / 100.0).to_fixed(2)}\r"
     :smooth_pedal => "m"
     :smooth_speed => "M"
+    :put_back => "b"
     :insert_pedal(point, spelling) => "i{spelling.text(point, @pedal)}\r"
     :insert_speed(point, spelling) => "I{spelling.text(point, @speed)}\r"
     :remove_pedal => "x"
@@ -141,6 +144,10 @@ fn Editor.act(edit self, action: Action) -> Bool {
       return @fill((row, column) => model.smoothed(plain.pedal, plain.column(column), row))
     :smooth_speed =>
       return @fill((row, column) => model.smoothed(plain.speed, plain.cells[row], column))
+    :put_back => {
+      baseline = copy @baseline
+      return @fill((row, column) => baseline.response(plain.pedal[row], plain.speed[column]))
+    }
     :insert_pedal(steps, spelling) => {
       (pedal, row) = inserted(plain.pedal, spelling.stored_value(steps), @pedal) else return false
       @go_to(Place { plain: plain.resampled(pedal, plain.speed), cursor: (row, cursor.1) })
@@ -193,12 +200,12 @@ fn Editor.go_to(edit self, take place: Place) {
   @future = []
 }
 
-fn Editor.fill(edit self, value_at: fn(Int, Int) -> Int) -> Bool {
+fn Editor.fill(edit self, value_at: fn(Int, Int) -> Int?) -> Bool {
   (from, to) = (@now.anchor else @now.cursor, @now.cursor)
   var cells = @now.plain.cells
   for row in min(from.0, to.0)..=max(from.0, to.0) {
     for column in min(from.1, to.1)..=max(from.1, to.1) {
-      cells[row][column] = value_at(row, column)
+      cells[row][column] = value_at(row, column) else return false
       if not (@pressure.min <= cells[row][column] <= @pressure.max) { return false }
     }
   }
@@ -240,6 +247,15 @@ fn Editor.change_lines(self, before: Table) -> List<Text> {
   })
 }
 
+fn put_back_line(before: Table, after: Table) -> Text {
+  (was, now) = (before.cells.flat_map(row => row), after.cells.flat_map(row => row))
+  match List.filled_by(was.size, at => at).count(at => was[at] != now[at]) {
+    0 => "No stored value changed."
+    1 => "Put 1 cell back to the baseline."
+    count => "Put {count} cells back to the baseline."
+  }
+}
+
 fn Editor.probed(self, action: Action) -> Int? {
   :probe(pedal, speed, spelling) = action else return none
   @now.plain.response(spelling.stored_value(pedal), spelling.stored_value(speed))
@@ -253,6 +269,7 @@ test "the keys do what a plain editor does" (sketch: Sketch, is_rising: Bool, tu
     pedal: map.pedal.scale,
     speed: map.speed.scale,
     pressure: map.pressure,
+    baseline: Table.of(map),
     now: Place { plain: Table.of(map) },
   }
 
@@ -271,6 +288,8 @@ test "the keys do what a plain editor does" (sketch: Sketch, is_rising: Bool, tu
       expect before.reversals() > 0 or plain.reversals() == 0
       for line in editor.change_lines(before) { expect screen.contains(line) }
     }
+
+    if action is :put_back and is_accepted { expect screen.contains(put_back_line(before, plain)) }
 
     title = screen.lines()[0]
     expect title.contains(" {plain.reversals()} reversal")

@@ -29,3 +29,17 @@ pub fn put_back(map: Calibration, baseline: Calibration, block: Block) -> Calibr
 
   Calibration.new(map.pedal, map.speed, map.pressure, cells)
 }
+
+// How many cells differ between two tables of the same shape.
+pub fn count_changed(before: Calibration, after: Calibration) -> Int {
+  require before.pedal.size() == after.pedal.size(), before.speed.size() == after.speed.size()
+
+  var count = 0
+  for row in 0..before.pedal.size() {
+    for column in 0..before.speed.size() {
+      if before.cells[row][column] != after.cells[row][column] { count += 1 }
+    }
+  }
+
+  count
+}

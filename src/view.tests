@@ -195,6 +195,28 @@ test "moving a point to where it is keeps the mark, the block and what can be re
   expect screen.contains("Block of 12 cells") and bench.press("U").contains("0.05    1*")
 }
 
+test "b counts the cells that changed, and keeps the block" {
+  screen = screen_after("{down}>{right}>ab")
+  expect screen.contains("Put 2 cells back to the baseline.") and not screen.contains("unsaved")
+  expect screen.contains("Block of 12 cells")
+  expect screen_after(">rb").contains("Put 1 cell back to the baseline. It needs a new review.")
+}
+
+test "a b that changes nothing, or is refused, keeps the mark and what can be redone" {
+  (keys, said) = each(
+    ("b", "No stored value changed."),
+    ("ab", "Refused: the baseline doesn't reach 50.0 mm, 0.0 km/h"),
+  )
+  var bench = Bench.new()
+  screen = bench.press("i50\r{up}r>u{keys}")
+  expect screen.contains(said) and screen.contains("REVIEWED")
+  expect bench.press("U").contains("60.05 1201*")
+}
+
+test "b does nothing behind the probe, the report or the list of keys" {
+  expect screen_after(">{each("p", "d", "?")}b{escape}").contains("0.05    1*")
+}
+
 test "a table beyond its room says so, and can't be reviewed until it fits" {
   var bench = Bench.new(samples.with_room(samples.small(), pedal: 4, speed: 3))
   expect not bench.press("r").contains("room for")
@@ -238,7 +260,9 @@ test "? lists the keys and the marks" {
   expect screen_after("?").contains("insert a pedal point")
   expect screen_after("?").contains("x  X        remove the cursor's pedal point, its speed point")
   expect screen_after("?").contains("v  V        move the cursor's pedal point, its speed point")
+  expect screen_after("?").contains("b           put the cell or the block back to the baseline")
   expect screen_after("?").contains("* not as in baseline")
+  expect screen_after("?").contains("move; Home, End") and screen_after("?").contains("close")
   expect not screen_after("?{escape}").contains("insert a pedal point")
 }
 
@@ -249,7 +273,7 @@ const numbers: List<Text> = [
   "0", "7", "35.55\r", "-1\r", "#4095\r", "#4096\r", "12 60\r", "\r", "\r",
 ]
 
-const changes: List<Text> = [">", "<", "*1.5\r", "*0\r", "m", "M", "u", "u", "U", "r", "r"]
+const changes: List<Text> = [">", "<", "*1.5\r", "*0\r", "m", "M", "b", "u", "u", "U", "r", "r"]
 const insertions: List<Text> = ["i", "I", "i15\r", "i100\r", "I255.5\r"]
 const respacings: List<Text> = ["x", "X", "v", "V", "v5\r", "V200\r"]
 const modes: List<Text> = ["p", "n", "d", "?", "q", escape, escape]
