@@ -4,6 +4,7 @@ part app_outcomes
 import ./axis { Axis }
 import ./block { Block, Cell }
 import ./calibration { Calibration, Direction }
+import ./differences
 import ./edits { Change }
 import ./flags
 import ./insertion
@@ -74,7 +75,7 @@ pub type App {
     }
   }
   // Nothing else puts the review mark on, or keeps it on a table that has changed.
-  claim every pub method except [toggle_review, undo, redo] {
+  claim every pub method except [toggle_review, put_back, undo, redo] {
     if @map.is_reviewed { @map == old @map }
   }
   // Every change can be undone.
@@ -196,6 +197,9 @@ fn App.try_change(edit self, change: Change) {
 }
 
 pub fn App.put_back(edit self) {
+  // The only mark that this can put on is the baseline's, with every value that was reviewed.
+  claim if @map.is_reviewed { @map == old @map or @map.value == old @baseline.map }
+
   reverted = reverting.put_back(@map, @baseline.map, @selection()) catch e { return @refuse("{e}") }
   count = reverting.count_changed(@map, reverted)
 
@@ -205,7 +209,18 @@ pub fn App.put_back(edit self) {
     return
   }
 
-  @commit_edit(reverted, "Put {count.with_noun("cell", "cells")} back to the baseline")
+  what = "Put {count.with_noun("cell", "cells")} back to the baseline"
+  if not @baseline.map.is_reviewed
+      or not differences.differing_cells(@baseline.map, reverted).is_empty() {
+    @commit_edit(reverted, what)
+  } else if reverted.pedal == @baseline.map.pedal and reverted.speed == @baseline.map.speed {
+    @notice = :done("{what}. It's reviewed, as the baseline is.")
+    @commit(@baseline.map)
+  } else {
+    // No cell differs, but a point is missing or a jump limit or room has changed.
+    why = "The baseline's review doesn't cover it, since their axes differ."
+    @commit_edit(reverted, what, [why])
+  }
 }
 
 pub fn App.remove_point(edit self, direction: Direction) {

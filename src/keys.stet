@@ -11,9 +11,13 @@ const arrows: List<(tui.Key, Int, Int)> = [
 ]
 
 pub fn handle(edit app: App) {
-  // These three can put the review mark on, so each has a key of its own.
+  // These four can put the review mark on, so each has a key of its own.
   claim before App.toggle_review(_) {
     last ui.is_pressed(key, _, _) returned true and key == :char('r')
+  }
+
+  claim before App.put_back(_) {
+    last ui.is_pressed(key, _, _) returned true and key == :char('b')
   }
 
   claim before App.undo(_) {

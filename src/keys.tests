@@ -146,7 +146,13 @@ fn Editor.act(edit self, action: Action) -> Bool {
       return @fill((row, column) => model.smoothed(plain.speed, plain.cells[row], column))
     :put_back => {
       baseline = copy @baseline
-      return @fill((row, column) => baseline.response(plain.pedal[row], plain.speed[column]))
+      if not @fill((row, column) => baseline.response(plain.pedal[row], plain.speed[column])) {
+        return false
+      }
+
+      if @now.plain != plain and Table { ..@now.plain, is_reviewed: true } == baseline {
+        @now.plain.is_reviewed = true
+      }
     }
     :insert_pedal(steps, spelling) => {
       (pedal, row) = inserted(plain.pedal, spelling.stored_value(steps), @pedal) else return false
@@ -261,8 +267,15 @@ fn Editor.probed(self, action: Action) -> Int? {
   @now.plain.response(spelling.stored_value(pedal), spelling.stored_value(speed))
 }
 
-test "the keys do what a plain editor does" (sketch: Sketch, is_rising: Bool, turns: [Turn; 24]) {
-  map = if is_rising { sketch.build_rising() } else { sketch.build() }
+type Start = as_drawn | rising | reviewed
+
+test "the keys do what a plain editor does" (sketch: Sketch, start: Start, turns: [Turn; 24]) {
+  map = match start {
+    :as_drawn => sketch.build()
+    :rising => sketch.build_rising()
+    :reviewed => samples.reviewed(sketch.build_rising())
+  }
+
   limit = map.pedal.jump_limit
   var real = Bench.new(map, size: (100, 12))
   var editor = Editor {
@@ -289,7 +302,11 @@ test "the keys do what a plain editor does" (sketch: Sketch, is_rising: Bool, tu
       for line in editor.change_lines(before) { expect screen.contains(line) }
     }
 
-    if action is :put_back and is_accepted { expect screen.contains(put_back_line(before, plain)) }
+    if action is :put_back and is_accepted {
+      expect screen.contains(put_back_line(before, plain))
+      expect screen.contains("It's reviewed, as the baseline is.")
+        == (plain.is_reviewed and plain != before)
+    }
 
     title = screen.lines()[0]
     expect title.contains(" {plain.reversals()} reversal")

@@ -26,6 +26,7 @@ Options is cli.Cli { baseline as "BASELINE", folder as "FOLDER" }
 
 // Only the keys can review a table, or bring back one that was reviewed.
 claim never uses App.toggle_review except [keys.handle]
+claim never uses App.put_back except [keys.handle]
 claim never uses App.undo except [keys.handle]
 claim never uses App.redo except [keys.handle]
 claim never uses App.new except [State.new]

@@ -30,6 +30,11 @@ pub fn with_room(map: Calibration, pedal: MaxPoints?, speed: MaxPoints?) -> Cali
   )
 }
 
+pub fn reviewed(take map: Calibration) -> Calibration {
+  map.mark_reviewed()
+  map
+}
+
 // A Sketch's axis may be within this room, or beyond it.
 pub type Room = Int where 2 <= it <= 8
 

@@ -2,6 +2,7 @@ import ./axis { Axis, JumpLimit }
 import ./bench { Bench, down, end, escape, home, left, page_down, right, shift_down, up }
 import ./calibration { Calibration }
 import ./report
+import ./respacing
 import ./response_change
 import ./samples
 import ./scale { Scale, Step, Stored }
@@ -213,6 +214,36 @@ test "a b that changes nothing, or is refused, keeps the mark and what can be re
   expect bench.press("U").contains("60.05 1201*")
 }
 
+test "b brings back a reviewed baseline's mark, and typing its values doesn't" {
+  var bench = Bench.new(samples.reviewed(samples.small()))
+  expect bench.press(">#0\r").contains("not reviewed")
+  expect bench.press(">{right}>b").contains("not reviewed")
+
+  screen = bench.press(each("ab", "rab"))
+  expect screen.contains("Put 1 cell back to the baseline. It's reviewed, as the baseline is.")
+  expect screen.contains("REVIEWED") and not screen.contains("new review")
+}
+
+test "b doesn't pass the baseline's mark to a table with other axes, though no cell differs" {
+  baseline = samples.reviewed(samples.small())
+  lax = Axis.new(baseline.speed.scale, baseline.speed.points, JumpLimit { rise: 900, run: 1 })
+  map = each(
+    respacing.remove_point(baseline, :pedal, 1),
+    respacing.remove_point(baseline, :speed, 2),
+    Calibration.new(baseline.pedal, lax, baseline.pressure, baseline.cells),
+    samples.with_room(baseline, pedal: 3, speed: none),
+    samples.with_room(baseline, pedal: none, speed: 3),
+  )
+
+  var bench = Bench.new()
+  bench.app = App.new(report.Baseline { map: baseline, digest: "" }, map)
+  screen = bench.press(each(">b", ">rb"))
+  expect bench.app.map.value == map and screen.contains("not reviewed")
+  expect screen.contains("Put 1 cell back to the baseline.")
+  expect screen.contains("The baseline's review doesn't cover it, since their axes differ.")
+  expect bench.press("d").contains("Cells that differ: 0")
+}
+
 test "b does nothing behind the probe, the report or the list of keys" {
   expect screen_after(">{each("p", "d", "?")}b{escape}").contains("0.05    1*")
 }
@@ -307,6 +338,10 @@ test "the rules hold whatever is typed, on a table of any shape" (
   expect_rules_to_hold(samples.with_room(map, room.0, room.1), choices)
 }
 
+test "the rules hold whatever is typed, from a reviewed baseline" (choices: Gestures) {
+  expect_rules_to_hold(samples.reviewed(samples.small()), choices)
+}
+
 fn expect_rules_to_hold(start: Calibration, choices: [u8], size: (Int, Int) = (80, 24)) {
   var bench = Bench.new(start, size)
   for choice in choices {
@@ -320,7 +355,10 @@ fn expect_rules_to_hold(start: Calibration, choices: [u8], size: (Int, Int) = (8
       [map.pedal, map.speed].any(side => side.max_points is some(most) and side.size() > most)
     expect not (map.is_reviewed and is_over)
     if app.notice is some(:refused(_)) { expect map == before }
-    if map.is_reviewed and map != before { expect gesture is "r" | "u" | "U" }
+    if map.is_reviewed and map != before {
+      expect gesture is "r" | "u" | "U" or (gesture == "b" and map.value == start)
+    }
+
     if app.probe is some(at) { expect response.is_inside(map, at) }
   }
 
