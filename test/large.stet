@@ -28,6 +28,7 @@ fn main() {
   // Each pair removes the new point, and then one of the baseline's.
   editor.press("xxXX", "Removed the speed point 10.0 u")
   editor.press("v12\rV12\r", "Moved the speed point from 15.0 u")
+  editor.press("ab", "Put 89,401 cells back")
   editor.press("s", "Saved table.json")
   editor.quit()
 
