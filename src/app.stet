@@ -4,7 +4,6 @@ part app_outcomes
 import ./axis { Axis }
 import ./block { Block, Cell }
 import ./calibration { Calibration, Direction }
-import ./differences
 import ./edits { Change }
 import ./flags
 import ./insertion
@@ -197,6 +196,13 @@ fn App.try_change(edit self, change: Change) {
 }
 
 pub fn App.put_back(edit self) {
+  claim @has_outcome(
+    old self,
+    after_putting_back(old @map, old @baseline.map, (old self).selection()),
+  )
+  claim (@cursor, @anchor, @baseline) == (old @cursor, old @anchor, old @baseline)
+  claim if @map == old @map { @has_tables_of(old self) }
+
   // The only mark that this can put on is the baseline's, with every value that was reviewed.
   claim if @map.is_reviewed { @map == old @map or @map.value == old @baseline.map }
 
@@ -210,16 +216,11 @@ pub fn App.put_back(edit self) {
   }
 
   what = "Put {count.with_noun("cell", "cells")} back to the baseline"
-  if not @baseline.map.is_reviewed
-      or not differences.differing_cells(@baseline.map, reverted).is_empty() {
-    @commit_edit(reverted, what)
-  } else if reverted.pedal == @baseline.map.pedal and reverted.speed == @baseline.map.speed {
+  if @baseline.map.is_reviewed and reverting.is_all_back(reverted, @baseline.map) {
     @notice = :done("{what}. It's reviewed, as the baseline is.")
     @commit(@baseline.map)
   } else {
-    // No cell differs, but a point is missing or a jump limit or room has changed.
-    why = "The baseline's review doesn't cover it, since their axes differ."
-    @commit_edit(reverted, what, [why])
+    @commit_edit(reverted, what, reverting.why_not_reviewed(reverted, @baseline.map))
   }
 }
 

@@ -53,6 +53,16 @@ spec fn after_change(map: Calibration, block: Block, change: Change) -> Calibrat
   }
 }
 
+// A reviewed baseline's mark comes back only with all of its values.
+spec fn after_putting_back(map: Calibration, baseline: Calibration, block: Block) -> Calibration? {
+  if reverting.put_back(map, baseline, block) returns reverted {
+    if reverted.cells == map.cells { return map }
+    if baseline.is_reviewed and reverted.has_same_values(baseline) { baseline } else { reverted }
+  } else {
+    none
+  }
+}
+
 spec fn after_removal(map: Calibration, cursor: Cell, direction: Direction) -> Calibration? {
   index = cursor.index(direction)
   if respacing.remove_point(map, direction, index) returns smaller { smaller } else { none }

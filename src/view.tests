@@ -217,7 +217,8 @@ test "a b that changes nothing, or is refused, keeps the mark and what can be re
 test "b brings back a reviewed baseline's mark, and typing its values doesn't" {
   var bench = Bench.new(samples.reviewed(samples.small()))
   expect bench.press(">#0\r").contains("not reviewed")
-  expect bench.press(">{right}>b").contains("not reviewed")
+  partly_back = bench.press(">{right}>b")
+  expect partly_back.contains("not reviewed") and not partly_back.contains("axes differ")
 
   screen = bench.press(each("ab", "rab"))
   expect screen.contains("Put 1 cell back to the baseline. It's reviewed, as the baseline is.")
