@@ -66,6 +66,7 @@ pub fn put_back(map: Calibration, baseline: Calibration, block: Block) -> Calibr
 
   var cells = map.cells
   for row in block.top..block.bottom + 1 {
+    // The rows above are back, and the baseline reached them all.
     invariant is_in_range(cells, map.pressure)
       and is_back_up_to(cells, map, baseline, block, (row, block.left))
 
