@@ -26,6 +26,11 @@ The first argument is the baseline, which is only read. The second is a folder, 
 | `r` | Mark as reviewed, or take the mark off |
 | `s` `q` `?` | Save, quit, list the keys |
 
+## Going back to the baseline
+`b` makes each selected cell the baseline's response at its position, even at a point that you inserted or moved, and however many sessions ago you changed it. It's refused if the baseline doesn't reach one of them. Putting back only part of a table can make a reversal, which is flagged as usual.
+
+If the baseline is reviewed, the `b` that brings back the last of its values brings back its mark too. **The axes have to be the baseline's as well.** `b` doesn't bring back a removed point, a jump limit or a room, and while one of those differs the mark stays off, even with `Cells that differ: 0`. The screen says so.
+
 ## How far the response moved
 Removing or moving a point can change the response though no remaining cell changes. So afterwards the screen compares the table with the one just before:
 
@@ -68,12 +73,14 @@ For your own controller, copy [examples/baseline.json](examples/baseline.json) a
 - Removing a point is refused just when fewer than two would remain. It takes out that point and its cells, and changes no other value.
 - Moving a point is refused just when its new place can't be read, is out of range or isn't strictly between its neighbors. Its cells become the response that was there, or that at the nearest end, and no other value changes. Moving it to where it is leaves the table and its mark as they were.
 - Neither puts a reversal in a table that had none.
+- `b` is refused just when the baseline doesn't reach a selected cell. Otherwise the probe then gives the same answer for the table and the baseline at each selected cell. No other cell changes, nor any axis point, and the cursor and the block stay. If no cell would change, the mark, undo and redo stay too.
+- After a `b` that changes a cell, the table is reviewed just if the baseline is and the two have exactly the same values.
 - The probe goes to the position that's typed, to the nearest step, unless that can't be read or is beyond the axes.
 - A refusal leaves the table exactly as it was, with its review mark and its undo history.
 - Every change can be undone. Undo and redo bring back exactly the table that was there.
-- Once a table is open, only `r`, `u` or `U` puts the review mark on, and `r` changes no value. Any other change takes the mark off.
+- Once a table is open, only `r`, `b`, `u` or `U` puts the review mark on, and `r` changes no value. Any other change takes the mark off.
 
-Apart from those three keys, these proofs begin at the command that a key calls, or at the text in the prompt. They end at the editor's state, before it's drawn.
+Apart from those four keys, these proofs begin at the command that a key calls, or at the text in the prompt. They end at the editor's state, before it's drawn.
 
 **The response change**
 - The response really moved by the largest rise and fall, at the places given. It moved no further at any other crossing of the tables' points, and a tie goes to the lowest pedal travel and then the lowest speed.
@@ -93,6 +100,7 @@ These proofs don't say what text is written for a table or its report, what goes
 
 ## What's only tested
 - Which command each of the other keys calls, typing into the prompt, moving the cursor and the probe, which point the cursor is on, dropping the block, and all that's drawn. Generated sessions on generated tables are compared with a plain model after each action.
+- The number of cells that `b` says it put back, and which cell it names when it's refused.
 - The saved table's text, by reading it back, and that a sound file is opened.
 - That a review mark is dropped when any value in its file is changed, and kept when only the layout is, in the table and the baseline.
 - Which files count as rescued work, which number a rescue takes, and that all the opening warnings can be read together at 80 by 24.
@@ -103,4 +111,4 @@ These proofs don't say what text is written for a table or its report, what goes
 
 ## What's checked at run time
 - The runtime lets the program read only the baseline and the folder, and write only inside the folder, even through a link. The editor checks that the baseline is outside the folder before it starts. Together, those keep a save from touching the baseline.
-- The selection and the probe are checked to be inside the table when they're used. The proofs are about calls that return, and only a few rule out a panic. If a key did cause one, the editor would say so, and go back to its state before that key.
+- The selection and the probe are checked to be inside the table when they're used, and `b` checks that the table still has the baseline's units, steps and ranges. The proofs are about calls that return, and only a few rule out a panic. If a key did cause one, the editor would say so, and go back to its state before that key.
