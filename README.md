@@ -72,34 +72,35 @@ For your own controller, copy [examples/baseline.json](examples/baseline.json) a
 - A new axis point is refused just when it can't be read, is out of range or is already there. It keeps every existing cell, scale, jump limit and room. Its cells are the response that was there, or that at the nearest end. The table then has a reversal just if it had one before.
 - Removing a point is refused just when fewer than two would remain. It takes out that point and its cells, and changes no other value.
 - Moving a point is refused just when its new place can't be read, is out of range or isn't strictly between its neighbors. Its cells become the response that was there, or that at the nearest end, and no other value changes. Moving it to where it is leaves the table and its mark as they were.
-- Neither puts a reversal in a table that had none.
+- Removing or moving a point never puts a reversal in a table that had none.
 - `b` is refused just when the baseline doesn't reach a selected cell. Otherwise the probe then gives the same answer for the table and the baseline at each selected cell. No other cell changes, nor any axis point, and the cursor and the block stay. If no cell would change, the mark, undo and redo stay too.
 - After a `b` that changes a cell, the table is reviewed just if the baseline is and the two have exactly the same values.
 - The probe goes to the position that's typed, to the nearest step, unless that can't be read or is beyond the axes.
 - A refusal leaves the table exactly as it was, with its review mark and its undo history.
-- Every change can be undone. Undo and redo bring back exactly the table that was there.
+- Every change can be undone until you quit. Undo and redo bring back exactly the table that was there.
 - Once a table is open, only `r`, `b`, `u` or `U` puts the review mark on, and `r` changes no value. Any other change takes the mark off.
 
-Apart from those four keys, these proofs begin at the command that a key calls, or at the text in the prompt. They end at the editor's state, before it's drawn.
+These proofs begin at the command that a key calls, or at the text in the prompt, and end before the screen is drawn. Of the keys themselves, it's only proved that no other key does the work of `r`, `b`, `u` or `U`.
 
 **The response change**
-- The response really moved by the largest rise and fall, at the places given. It moved no further at any other crossing of the tables' points, and a tie goes to the lowest pedal travel and then the lowest speed.
-- Wherever both tables can be probed, the response never rose or fell by more than one step beyond those, with "none" counting as zero. Tables that have such a place are never said to share no position.
+- The response really moved by the largest rise and fall, at the places given. It moved no further anywhere else that a pedal point of either table crosses a speed point of either. A tie goes to the lowest pedal travel and then the lowest speed.
+- Between those crossings, it moved at most one step further, with "none" counting as zero.
+- Two tables are said to share no position only if there's nowhere that both can be probed.
 
-The wording, the spans, and which two tables the screen and the report compare are only tested.
+Nothing is proved about places that only one table covers. The wording, the spans, and which two tables the screen and the report compare are only tested.
 
 **Files and the report**
-- A table that's read has just the values that are in its JSON. It's reviewed just if the JSON says so and has the seal of those values. That every change of a value changes the seal is only tested.
+- A table that's read has just the values that are in its JSON. It's reviewed just if the JSON says so and has the seal of those values. It's only tested that every change of a value changes the seal, and that the editor starts from the right file.
 - Opening writes nothing, and always looks for rescued work.
 - The lists behind the report have each new, changed or removed cell, inserted or removed point and changed jump limit or room once, and nothing else. If they're empty, the table differs from the baseline in its review mark at most.
 - A save removes the old report, writes the current table, and then writes that table's report. No step begins unless the last has succeeded, and the save only counts once they all have.
-- A save touches neither file until it has, for each one, either a yes or a check that found it missing or the editor's own. In a question, only `y` gives a yes, and it adds just the file that was asked about. Telling whose a report.txt is, and that each `s` starts with no yes, are only tested.
-- The only other write makes a new file, and can't replace one.
+- A save touches neither file until each is found to be missing or the editor's own, or you've agreed to replace it. Only `y` agrees, and just for the file that was asked about. Telling whose each file is, and forgetting your yes after that save, are only tested.
+- The only other write is the rescue of unsaved changes. It makes a new file, and can't replace one.
 
-These proofs don't say what text is written for a table or its report, what goes in that new file, or what a crash leaves on the disk. Nor do they keep two editors from replacing each other's work. Another program that writes either file just after a save has checked it can still lose what it wrote.
+These proofs don't say what text is written for a table or its report, what goes in a rescued file, or what a crash leaves on the disk. Nor do they keep two editors from replacing each other's work. Another program that writes either file just after a save has checked it can still lose what it wrote.
 
 ## What's only tested
-- Which command each of the other keys calls, typing into the prompt, moving the cursor and the probe, which point the cursor is on, dropping the block, and all that's drawn. Generated sessions on generated tables are compared with a plain model after each action.
+- Which command each key calls, typing into the prompt, moving the cursor and the probe, which point the cursor is on, dropping the block, and all that's drawn. Generated sessions on generated tables are compared with a plain model after each action.
 - The number of cells that `b` says it put back, and which cell it names when it's refused.
 - The saved table's text, by reading it back, and that a sound file is opened.
 - That a review mark is dropped when any value in its file is changed, and kept when only the layout is, in the table and the baseline.
@@ -110,5 +111,5 @@ These proofs don't say what text is written for a table or its report, what goes
 - Noticing a stale report, and keeping unsaved changes after an interruption, even on a frozen terminal.
 
 ## What's checked at run time
-- The runtime lets the program read only the baseline and the folder, and write only inside the folder, even through a link. The editor checks that the baseline is outside the folder before it starts. Together, those keep a save from touching the baseline.
+- The runtime lets the program read only the baseline and the folder, and write only inside the folder, even through a link. The editor checks that the baseline is outside the folder, but only when it starts. Together, those keep a save from touching the baseline as long as the folder's name leads to the same place. **If that name becomes a link to the baseline's folder while the editor is open, a save can overwrite a baseline named table.json** (bug 1 in [REVIEWS.md](REVIEWS.md)).
 - The selection and the probe are checked to be inside the table when they're used, and `b` checks that the table still has the baseline's units, steps and ranges. The proofs are about calls that return, and only a few rule out a panic. If a key did cause one, the editor would say so, and go back to its state before that key.
