@@ -1,8 +1,11 @@
 // These tests run the real main on a simulated machine.
+import file_details
+import io
 import json
 import extra/tui
 import server/scenarios {
-  CommandResult, HostProcess, becomes_true, read_file, run_command, start_command, write_file,
+  CommandResult, HostProcess, becomes_true, main_host, read_file, run_command, start_command,
+  write_file,
 }
 import ./bench { down, end, escape, home, left, page_up, right }
 import ./scale { Stored }
@@ -687,5 +690,64 @@ test "a reversal that b makes is flagged, and prevents a review" with scenarios 
     press(editor, " {page_up}{home}{to_20_mm}{select_row}b", "4 reversals, 0 steep jumps")
     expect save(editor).0.cells[3..5] == [[340, 380, 410, 440, 464], [340, 372, 395, 418, 435]]
     press(editor, "r", "Refused: pressure falls")
+  })
+}
+
+// The name and the text of each file in a folder.
+fn files_in(folder: Path) -> List<(Text, Text)> {
+  main_host().run_function(() => {
+    io.list_names(folder).map(name => (name, io.read_text("{folder}/{name}")))
+  })
+}
+
+fn set_mode(file: Path, mode: u16) {
+  main_host().run_function(() => file_details.chmod(file, mode & 0o777))
+}
+
+fn limit_file_size(bytes: Int) {
+  main_host().edit_disk(disk => { disk.max_file_size = bytes })
+}
+
+test "a save into a write-protected release changes neither file" with scenarios {
+  with_example(() => {
+    _ = save_reviewed()
+    release = files_in("work")
+    for name in ["table.json", "report.txt"] { set_mode("work/{name}", 0o444) }
+    editor = start_editor()
+    press(editor, ">s", "Not saved: ")
+    expect files_in("work") == release and not screen(editor).contains("report.txt is missing")
+
+    shown = screen(start_editor())
+    expect shown.contains("REVIEWED") and has_no_warning(shown)
+  })
+}
+
+test "a save with no room for the table changes neither file" with scenarios {
+  with_example(() => {
+    _ = save_reviewed()
+    release = files_in("work")
+    editor = start_editor()
+    limit_file_size(100)
+    press(editor, ">s", "Not saved: ")
+    expect files_in("work") == release and not screen(editor).contains("report.txt is missing")
+  })
+}
+
+test "a save with room for only the table says that the report is missing" with scenarios {
+  with_example(() => {
+    _ = save_reviewed()
+    editor = start_editor()
+    limit_file_size(1500)
+
+    // The second time, the report was missing already.
+    for keys in ["a*1.05\r", ">"] {
+      press(editor, keys, "40 cells by")
+      press(editor, "s", "Not saved: ")
+      expect_all(screen(editor), ["report.txt is missing.", "unsaved"])
+      expect files_in("work").map(((name, _)) => name) == ["table.json"]
+    }
+
+    limit_file_size(100_000)
+    expect save(editor).0.cells[7][0] == 3151
   })
 }
