@@ -2,11 +2,13 @@
 import file_details
 import io
 import json
+import system { FakeDisk, FakeLog }
 import extra/tui
 import server/scenarios {
   CommandResult, HostProcess, becomes_true, main_host, read_file, run_command, start_command,
   write_file,
 }
+import ./app { SaveRequest }
 import ./bench { down, end, escape, home, left, page_up, right }
 import ./scale { Stored }
 
@@ -750,4 +752,25 @@ test "a save with room for only the table says that the report is missing" with 
     limit_file_size(100_000)
     expect save(editor).0.cells[7][0] == 3151
   })
+}
+
+// Raises the first cell and saves, with no terminal. Returns what the screen would say.
+fn State.raise_and_save(edit self) -> Text {
+  @app.change(:add(1))
+  @app.save_request = SaveRequest {}
+  @save_if_requested()
+  some(:done(text) | :warning(text)) = @app.notice else panic("it said nothing")
+  text
+}
+
+test "whichever step of a save fails, the screen says so just if the report is missing"
+    with Fs, Disk, FileInfo, FileControl = FakeDisk.new(), Log = FakeLog.new() {
+  io.save("base.json", example)
+  var state = State.new(workspace.open("base.json", "work"))
+  _ = state.raise_and_save()
+  steps = each(0..=100)
+  Fs.failing_calls = [steps]
+  said = state.raise_and_save()
+  expect steps < 100 or not Fs.failing_calls.is_empty()  // They reach past the end of the save.
+  expect said.contains("report.txt is missing.") == not Fs.files.has("work/report.txt")
 }

@@ -285,6 +285,35 @@ fn try_second_save() -> Bool {
   true
 }
 
+// Something that keeps a table from being written. A sample's file has over 500 bytes.
+type Obstacle = protected_table | protected_folder | size_limit(Room) | free_space(Room)
+type Room = Int where 0 <= it <= 500
+
+test "a table that can't be written leaves every file as it was" (
+  obstacle: Obstacle,
+  has_foreign_report: Bool,
+  is_table_linked: Bool,
+) {
+  save_new_session(raised(1))
+  if has_foreign_report { io.save("work/report.txt", "Bench notes") }
+  if is_table_linked {
+    io.rename("work/table.json", "work/v1.json")
+    file_details.make_symlink("v1.json", "work/table.json")
+  }
+
+  var session = reopen()
+  before = copy Fs.files
+  match obstacle {
+    :protected_table => file_details.chmod("work/table.json", 0o444)
+    :protected_folder => file_details.chmod("work", 0o555)
+    :size_limit(bytes) => Fs.max_file_size = bytes
+    :free_space(bytes) => Fs.free_bytes = bytes
+  }
+
+  expect session.save(raised(2), agreed: SavedFile.all) fails io.Error { .. }
+  expect Fs.files == before
+}
+
 // The table is the old one or the new one, and any report is about it.
 fn is_intact(was_confirmed: Bool) -> Bool {
   after = reopen()
