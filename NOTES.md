@@ -19,6 +19,7 @@
 13. Moving or removing a point never puts a reversal in a table that had none.
 14. After `b`, unless it's refused, the probe shows no difference from the baseline at any selected cell.
 15. `b` changes no cell outside the selection, and no axis point.
+16. If table.json is write-protected or doesn't fit, a save changes neither file.
 
 ## Other rules
 - The baseline is a separate file that the engineer names, and that's only read. So a report covers all the work since that baseline, however many sessions it took.
@@ -46,11 +47,11 @@
 - An axis has at least two points. The probe refuses a position beyond them.
 - A table with flags can be saved, and its report lists them.
 - The table and the baseline must have the same units, steps and ranges, and the baseline must be outside the folder.
-- A save that fails partway can leave the folder without a report. The editor says so when it next opens, and `s` writes it again.
+- Apart from rule 16, a failure, a crash or a signal during a save can leave the folder without a report. Whenever a file operation fails a save and the folder then has no report, the message adds `report.txt is missing.` If there's room for the table but not its report, the table is saved alone. The editor says so when it next opens, and `s` writes it again.
 - If table.json has changed since this editor read it, saving asks before replacing it.
 - Saving also asks before replacing a report.txt that isn't the editor's own, which it is just when its first line is `Brake calibration report`. That line may end in LF or CR LF. An empty file, a folder, a broken link and a file that may not be read are all someone else's.
 - Neither file is touched until each question has had a `y`. A yes covers only the file that it was asked about, whatever that holds by then, and only for that one save. `n` or Esc leaves both files as they were, and the changes unsaved.
-- If another program puts a report.txt there while the table is being written, the save fails and says so, and the next `s` asks about it.
+- If another program writes either file while the new table is being written, the save asks about it. If it puts a report.txt there once the old one has gone, the save fails and says so, and the next `s` asks about it.
 - `q` asks before it loses changes. After Ctrl-C, SIGTERM, SIGINT, SIGHUP, SIGQUIT or a lost terminal, they go to a new `unsaved-N.json` in the folder, or are printed if that fails. The four signals keep them even while the terminal is frozen. Any other that ends the editor, such as SIGKILL, loses them.
 - A rescue takes the number after the highest in the folder. If that fails, as when the folder can no longer be listed or the name would be too long, it tries the first free number before it gives up.
 - If the folder has files named `unsaved-N.json`, where N is digits, the opening screen says how many, names the one with the highest number, and says to rename it to table.json to carry on from it. The editor never loads, changes or removes them. A folder that can't be listed isn't opened.

@@ -46,6 +46,8 @@ The report ends with the baseline's cells that were removed, and the same compar
 
 A report.txt is the editor's own just when its first line is `Brake calibration report`. So **notes that you add below that line are replaced without a question.**
 
+If table.json is write-protected, or there's no room to write it, both files stay as they were. A later failure can leave the folder without a report, and the message then adds `report.txt is missing.` A crash or a signal during a save can do that too, and the next start says so.
+
 If the editor is interrupted, as by a hangup, it keeps your changes in a new `unsaved-N.json`, numbered after the highest in the folder. The opening screen tells you of such files for as long as they're there, and names the highest. To carry on from one, quit and rename it to table.json. The editor never loads, changes or removes them by itself.
 
 ## The table's file
@@ -93,7 +95,7 @@ Nothing is proved about places that only one table covers. The wording, the span
 - A table that's read has just the values that are in its JSON. It's reviewed just if the JSON says so and has the seal of those values. It's only tested that every change of a value changes the seal, and that the editor starts from the right file.
 - Opening writes nothing, and always looks for rescued work.
 - The lists behind the report have each new, changed or removed cell, inserted or removed point and changed jump limit or room once, and nothing else. If they're empty, the table differs from the baseline in its review mark at most.
-- A save removes the old report, writes the current table, and then writes that table's report. No step begins unless the last has succeeded, and the save only counts once they all have.
+- A save writes a draft of the current table to the disk, removes the old report, makes the draft table.json, and then writes that table's report. No step begins unless the last has succeeded, and the save only counts once they all have.
 - A save touches neither file until each is found to be missing or the editor's own, or you've agreed to replace it. Only `y` agrees, and just for the file that was asked about. Telling whose each file is, and forgetting your yes after that save, are only tested.
 - The only other write is the rescue of unsaved changes. It makes a new file, and can't replace one.
 
@@ -108,6 +110,7 @@ These proofs don't say what text is written for a table or its report, what goes
 - The report's text. A test rebuilds generated tables from their reports, and checks each column of the cells that differ or were removed, and all three counts. Its flags, digests, review line, room and response change are tested on examples.
 - That the screen's numbers can be read whole at 80 by 24, with generated ranges and steps of up to 100.
 - Saving, with simulated crashes, power cuts and failing disks, and that two editors take turns and ask before one replaces the other's table.
+- That a table that's write-protected or doesn't fit leaves both files as they were, and that a failed save says so just if the report is missing.
 - Noticing a stale report, and keeping unsaved changes after an interruption, even on a frozen terminal.
 
 ## What's checked at run time

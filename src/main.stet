@@ -70,7 +70,10 @@ fn State.save_if_requested(edit self) {
   @workspace.save(@app.baseline, @app.map, request.agreed) catch e {
     match e {
       NeedsConsent(needed) => @app.dialog = :confirm_overwrite(needed.file, request)
-      io.Error(reason) => @app.set_notice(:warning("Not saved: {reason}"))
+      io.Error(reason) => {
+        loss = if @workspace.is_report_missing() { "\nreport.txt is missing." } else { "" }
+        @app.set_notice(:warning("Not saved: {reason}{loss}"))
+      }
     }
 
     return

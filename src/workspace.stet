@@ -1,5 +1,6 @@
 // The folder that holds the table that's being tuned, and its report.
 import big
+import file_changes { Writer }
 import io
 import ./calibration { Calibration }
 import ./differences
@@ -164,7 +165,9 @@ pub fn Workspace.save(edit self, baseline: Baseline, map: Calibration, agreed: [
     io.make_folders,
     io.lock,
     io.remove,
-    io.save,
+    file_changes.save_by_writer,
+    Writer.add,
+    Writer.sync,
     io.save_new,
   ]
   claim before io.remove(path, _) { path.bytes == report_path.bytes and io.lock returned _ }
@@ -186,24 +189,46 @@ pub fn Workspace.save(edit self, baseline: Baseline, map: Calibration, agreed: [
 
   claim if fails NeedsConsent(_) { io.remove never called }
 
+  // The old report stays until the whole of the new table is on the disk.
+  claim before io.remove(_, _) { Writer.sync returned _ }
+  claim before Writer.sync(_) { Writer.add returned _ }
+  claim before Writer.add(_, data) { data == table_file.encode(map) }
+  claim before file_changes.save_by_writer(path, _, _) { path.bytes == table_path.bytes }
+
   // Two files can't be replaced at once. In this order, a crash can leave no report, but never one
   // about another table.
-  claim before io.save(path, data, _) {
-    io.remove returned _ and path.bytes == table_path.bytes and data == table_file.encode(map)
-  }
-
   claim before io.save_new(path, data, _) {
-    io.save returned _ and path.bytes == report_path.bytes and data == report.text(baseline, map)
+    io.remove returned _
+      and file_changes.save_by_writer returned _
+      and path.bytes == report_path.bytes
+      and data == report.text(baseline, map)
   }
 
-  claim io.remove.calls.size <= 1 and io.save.calls.size <= 1 and io.save_new.calls.size <= 1
-  claim if succeeds {
-    io.remove returned _ and io.save returned _ and io.save_new returned _
-  }
+  claim io.remove.calls.size <= 1 and Writer.add.calls.size <= 1 and io.save_new.calls.size <= 1
+  claim if succeeds { io.save_new returned _ }
 
   (contents, report_text) = (table_file.encode(map).into_bytes(), report.text(baseline, map))
   io.make_folders(@folder)
   _lock = io.lock("{@folder}/", wait: lock_wait)
+  @check_before_replacing(contents, agreed)
+
+  // The draft becomes table.json only if all of this succeeds.
+  file_changes.save_by_writer(table_in(@folder), (edit draft) => {
+    draft.add(contents)
+    draft.sync()
+
+    // That took a while, and other programs don't take the lock.
+    @check_before_replacing(contents, agreed)
+    io.remove(report_in(@folder))
+  })
+
+  @known_table = Frozen.of(contents)
+
+  // Another program may have put a report.txt here since.
+  io.save_new(report_in(@folder), report_text, wait: lock_wait)
+}
+
+fn Workspace.check_before_replacing(self, contents: [u8], agreed: [SavedFile]) {
   if not agreed.has(:table_json) and read_if_there(table_in(@folder)) is some(found) {
     if found != contents and @known_table?.value != found {
       fail NeedsConsent { file: :table_json }
@@ -213,11 +238,9 @@ pub fn Workspace.save(edit self, baseline: Baseline, map: Calibration, agreed: [
   if not agreed.has(:report_txt) and is_foreign_report(report_in(@folder)) {
     fail NeedsConsent { file: :report_txt }
   }
+}
 
-  io.remove(report_in(@folder))
-  io.save(table_in(@folder), contents)
-  @known_table = Frozen.of(contents)
-
-  // Other programs don't take the lock, so one may have put a report.txt here meanwhile.
-  io.save_new(report_in(@folder), report_text, wait: lock_wait)
+// A folder that can't be looked at isn't known to lack one.
+pub fn Workspace.is_report_missing(self) -> Bool {
+  not (io.exists(report_in(@folder)) catch _ { true })
 }

@@ -264,6 +264,18 @@ test "notes that arrive partway through a save aren't replaced" {
   expect not was_saved and io.read_text("work/report.txt") == "Bench notes"
 }
 
+test "nor is a file that arrives while the new table is being written" {
+  save_new_session(raised(1))
+  file = each("work/table.json", "work/report.txt")
+  files_before = Fs.files.size
+  (was_saved, _) = tasks.all(try_second_save, () => {
+    while Fs.files.size == files_before { _ = tasks.sleep(0s) }
+    Fs.files[file] = copy "Bench notes".bytes
+  })
+
+  expect not was_saved and Fs.files[file] == "Bench notes".bytes and Fs.files.size == files_before
+}
+
 fn is_saved(take session: Opened, map: Calibration) -> Bool {
   session.save(map) catch NeedsConsent { file: :table_json } { return false }
   true
@@ -296,6 +308,7 @@ test "a table that can't be written leaves every file as it was" (
 ) {
   save_new_session(raised(1))
   if has_foreign_report { io.save("work/report.txt", "Bench notes") }
+  if obstacle is :protected_table { file_details.chmod("work/table.json", 0o444) }
   if is_table_linked {
     io.rename("work/table.json", "work/v1.json")
     file_details.make_symlink("v1.json", "work/table.json")
@@ -304,7 +317,7 @@ test "a table that can't be written leaves every file as it was" (
   var session = reopen()
   before = copy Fs.files
   match obstacle {
-    :protected_table => file_details.chmod("work/table.json", 0o444)
+    :protected_table => {}  // This was done before any link, since chmod doesn't follow one.
     :protected_folder => file_details.chmod("work", 0o555)
     :size_limit(bytes) => Fs.max_file_size = bytes
     :free_space(bytes) => Fs.free_bytes = bytes
