@@ -774,3 +774,72 @@ test "whichever step of a save fails, the screen says so just if the report is m
   expect steps < 100 or not Fs.failing_calls.is_empty()  // They reach past the end of the save.
   expect said.contains("report.txt is missing.") == not Fs.files.has("work/report.txt")
 }
+
+const baseline_refusal =
+  "Not saved: keep the baseline outside FOLDER, so that saving can't replace it"
+
+// Runs the scene with a release in `released`, and a copy of it in `trial`.
+fn with_release(scene: fn()) {
+  with_example(() => {
+    _ = save_reviewed()
+    for (name, text) in files_in("work") {
+      for folder in ["released", "trial"] { write_file("{folder}/{name}", text) }
+    }
+
+    scene()
+  })
+}
+
+// Makes `name` a link to `target`, in place of whatever had that name.
+fn link(name: Path, target: Path) {
+  main_host().run_function(() => {
+    io.remove(name)
+    file_details.make_symlink(target, name)
+  })
+}
+
+fn start_on_current() -> HostProcess {
+  editor = start_command("released/table.json current", has_terminal: true)
+  press(editor, "", "160.00 3200")
+  editor
+}
+
+test "a save is refused while the folder's link leads to the baseline" with scenarios {
+  with_release(() => {
+    release = files_in("released")
+    link("current", "trial")
+    editor = start_on_current()
+    press(editor, ">", "(#1)")
+    link("current", "released")
+    press(editor, "s", baseline_refusal)
+    expect files_in("released") == release and files_in("trial") == release
+    expect screen(editor).contains("unsaved")
+
+    link("current", "trial")
+    press(editor, "s", "Saved table.json")
+    expect first_cell("trial/table.json") == 1 and files_in("released") == release
+  })
+}
+
+test "no yes lets a save replace the baseline" with scenarios {
+  with_release(() => {
+    release = files_in("released")
+    write_file("trial/report.txt", "Bench notes")
+    link("current", "trial")
+    editor = start_on_current()
+    press(editor, ">s", "Replace report.txt?")
+    link("current", "released")
+    press(editor, "y", baseline_refusal)
+    expect files_in("released") == release and read_file("trial/report.txt") == "Bench notes"
+  })
+}
+
+test "a save doesn't offer to replace the baseline" with scenarios {
+  with_release(() => {
+    release = files_in("released")
+    editor = start_on_current()
+    link("current", "released")
+    press(editor, ">s", baseline_refusal)
+    expect files_in("released") == release and not screen(editor).contains("Replace")
+  })
+}
