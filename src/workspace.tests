@@ -351,3 +351,60 @@ test "a power cut at any point of a save leaves the folder intact" {
   expect is_intact(was_confirmed)
   expect was_confirmed or changes < 30  // The cuts reach past the end of the save.
 }
+
+// The ways that the name `current` can come to lead to the baseline's folder.
+type Switch = link_repointed | folder_replaced_by_link | release_renamed | both_links_repointed
+
+// Makes the switch, and returns where the release is then.
+fn switch_folders(switch: Switch) -> Path {
+  io.rename("current", "before")
+  if switch is :release_renamed {
+    io.rename("released", "current")
+    return "current"
+  }
+
+  file_details.make_symlink("released", "current")
+  if switch is :both_links_repointed {
+    io.remove("latest")
+    file_details.make_symlink("before", "latest")
+  }
+
+  "released"
+}
+
+fn files_in(folder: Path) -> List<(Text, Text)> {
+  io.list_names(folder).map(name => (name, io.read_text("{folder}/{name}")))
+}
+
+test "a release is untouched, however and whenever in a save the folder's name comes to lead to it" {
+  switch = each(Switch.all)
+  for folder in ["released", "trial"] {
+    var first = open("base.json", "./{folder}")
+    first.save(raised(1))
+  }
+
+  release = files_in("released")
+  file_details.make_symlink("released", "latest")
+  if switch is :folder_replaced_by_link {
+    io.rename("trial", "current")
+  } else {
+    file_details.make_symlink("trial", "current")
+  }
+
+  session = open("latest/table.json", "current")
+  agreed: List<SavedFile> = each([], copy SavedFile.all)
+  step = each(1..=80)
+  (_, switched) = sim.pause_at_file_operation(
+    step,
+    1s,
+    () => sim.process(() => {
+      var editor = copy session
+      editor.save(raised(2), agreed) catch _ { return 1 }
+      0
+    }),
+    _ => switch_folders(switch),
+  )
+
+  expect step < 80 or switched is none  // The steps reach past the end of the save.
+  expect files_in(switched else "released") == release
+}
