@@ -20,6 +20,7 @@
 14. After `b`, unless it's refused, the probe shows no difference from the baseline at any selected cell.
 15. `b` changes no cell outside the selection, and no axis point.
 16. If table.json is write-protected or doesn't fit, a save changes neither file.
+17. A save never replaces the baseline, even if the folder's name has come to lead elsewhere since I opened it.
 
 ## Other rules
 - The baseline is a separate file that the engineer names, and that's only read. So a report covers all the work since that baseline, however many sessions it took.
@@ -47,6 +48,8 @@
 - An axis has at least two points. The probe refuses a position beyond them.
 - A table with flags can be saved, and its report lists them.
 - The table and the baseline must have the same units, steps and ranges, and the baseline must be outside the folder.
+- Every save looks for the baseline in the folder again, before any question and whatever has had a `y`. If it's there, the save is refused and touches nothing, and the changes stay unsaved. That's so if the baseline's name leads into the folder, or if the file that was opened as the baseline is now its table.json or report.txt. A hard link to the baseline doesn't count, and nor does a baseline that has gone or is out of reach.
+- If the folder's name comes to lead to another folder during a save, that save either fails with nothing changed, or finishes in the folder where it began.
 - Apart from rule 16, a failure, a crash or a signal during a save can leave the folder without a report. Whenever a file operation fails a save and the folder then has no report, the message adds `report.txt is missing.` If there's room for the table but not its report, the table is saved alone. The editor says so when it next opens, and `s` writes it again.
 - If table.json has changed since this editor read it, saving asks before replacing it.
 - Saving also asks before replacing a report.txt that isn't the editor's own, which it is just when its first line is `Brake calibration report`. That line may end in LF or CR LF. An empty file, a folder, a broken link and a file that may not be read are all someone else's.

@@ -46,6 +46,11 @@ The report ends with the baseline's cells that were removed, and the same compar
 
 A report.txt is the editor's own just when its first line is `Brake calibration report`. So **notes that you add below that line are replaced without a question.**
 
+A save is refused if the baseline has come to be inside the folder, as when the folder is a link that you've pointed at the baseline's. Your changes stay unsaved, and `s` works again once that's put right. Two limits remain:
+
+- **Looking for the baseline and replacing the files aren't one step.** Repointing the folder's link once during a save is safe. Pointing it at the baseline's folder and back within one save may not be, and nor is moving the baseline itself into the folder at that moment.
+- If the baseline is moved, or the name that you gave for it is repointed too, the editor knows it only by the file that it opened. It can't if that file has since been changed or copied to another disk, or has a second hard link.
+
 If table.json is write-protected, or there's no room to write it, both files stay as they were. A later failure can leave the folder without a report, and the message then adds `report.txt is missing.` A crash or a signal during a save can do that too, and the next start says so.
 
 If the editor is interrupted, as by a hangup, it keeps your changes in a new `unsaved-N.json`, numbered after the highest in the folder. The opening screen tells you of such files for as long as they're there, and names the highest. To carry on from one, quit and rename it to table.json. The editor never loads, changes or removes them by itself.
@@ -96,6 +101,7 @@ Nothing is proved about places that only one table covers. The wording, the span
 - Opening writes nothing, and always looks for rescued work.
 - The lists behind the report have each new, changed or removed cell, inserted or removed point and changed jump limit or room once, and nothing else. If they're empty, the table differs from the baseline in its review mark at most.
 - A save writes a draft of the current table to the disk, removes the old report, makes the draft table.json, and then writes that table's report. No step begins unless the last has succeeded, and the save only counts once they all have.
+- A save looks for the baseline in the folder before it does anything else, and again once the draft is written. If it finds it, neither file is touched, whatever you've agreed to. Finding it is only tested.
 - A save touches neither file until each is found to be missing or the editor's own, or you've agreed to replace it. Only `y` agrees, and just for the file that was asked about. Telling whose each file is, and forgetting your yes after that save, are only tested.
 - The only other write is the rescue of unsaved changes. It makes a new file, and can't replace one.
 
@@ -111,8 +117,9 @@ These proofs don't say what text is written for a table or its report, what goes
 - That the screen's numbers can be read whole at 80 by 24, with generated ranges and steps of up to 100.
 - Saving, with simulated crashes, power cuts and failing disks, and that two editors take turns and ask before one replaces the other's table.
 - That a table that's write-protected or doesn't fit leaves both files as they were, and that a failed save says so just if the report is missing.
+- That a release is untouched if the folder's name comes to lead to it, before any one file operation of a save.
 - Noticing a stale report, and keeping unsaved changes after an interruption, even on a frozen terminal.
 
 ## What's checked at run time
-- The runtime lets the program read only the baseline and the folder, and write only inside the folder, even through a link. The editor checks that the baseline is outside the folder, but only when it starts. Together, those keep a save from touching the baseline as long as the folder's name leads to the same place. **If that name becomes a link to the baseline's folder while the editor is open, a save can overwrite a baseline named table.json** (bug 1 in [REVIEWS.md](REVIEWS.md)).
+- The runtime lets the program read only the baseline and the folder, and write only inside the folder, even through a link. The editor checks that the baseline is outside the folder when it starts, and in every save. Together, those keep a save from touching the baseline, apart from the limits under [The folder](#the-folder).
 - The selection and the probe are checked to be inside the table when they're used, and `b` checks that the table still has the baseline's units, steps and ranges. The proofs are about calls that return, and only a few rule out a panic. If a key did cause one, the editor would say so, and go back to its state before that key.

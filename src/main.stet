@@ -16,7 +16,7 @@ import ./opening
 import ./stoppable_screen { StoppableScreen }
 import ./table_file
 import ./view
-import ./workspace { NeedsConsent, Opened, Workspace }
+import ./workspace { BaselineInside, NeedsConsent, Opened, Workspace }
 
 // Edits a table of brake pressure against pedal travel and speed. It starts from FOLDER/table.json,
 // or from BASELINE if that isn't there yet. BASELINE is never changed.
@@ -70,6 +70,7 @@ fn State.save_if_requested(edit self) {
   @workspace.save(@app.baseline, @app.map, request.agreed) catch e {
     match e {
       NeedsConsent(needed) => @app.dialog = :confirm_overwrite(needed.file, request)
+      BaselineInside(reason) => @app.set_notice(:warning("Not saved: {reason}"))
       io.Error(reason) => {
         loss = if @workspace.is_report_missing() { "\nreport.txt is missing." } else { "" }
         @app.set_notice(:warning("Not saved: {reason}{loss}"))

@@ -1,7 +1,9 @@
 // The folder that holds the table that's being tuned, and its report.
 import big
 import file_changes { Writer }
+import file_details
 import io
+import unix { Metadata }
 import ./calibration { Calibration }
 import ./differences
 import ./report { Baseline }
@@ -11,8 +13,11 @@ const lock_wait = 5s
 
 pub type Workspace {
   folder: Path,
+  baseline_file: Path,
+  // The baseline's file as it was opened, to know it by if it's moved or its name leads elsewhere.
+  baseline_stat: io.Stat?,
   // What table.json held when this editor last read or wrote it, or none if it was missing.
-  known_table: Frozen<List<u8>>?,
+  known_table: Frozen<List<u8>>? = none,
 }
 
 pub data Opened {
@@ -36,6 +41,15 @@ pub type SavedFile = table_json | report_txt
 
 // Saving would replace someone else's file, so nothing was touched.
 pub data NeedsConsent { file: SavedFile }
+
+// Saving could replace the baseline, so nothing was touched.
+pub data BaselineInside {}
+
+BaselineInside is Shown {
+  fn text(self) -> Text {
+    "keep the baseline outside FOLDER, so that saving can't replace it"
+  }
+}
 
 fn table_in(folder: Path) -> Path { "{folder}/table.json" }
 fn report_in(folder: Path) -> Path { "{folder}/report.txt" }
@@ -80,20 +94,17 @@ pub fn open(baseline_file: Path, folder: Path) -> Opened {
     }
   }
 
-  if io.is_within(baseline_file, folder) {
-    fail CantOpen { reason: "keep the baseline outside FOLDER, so that saving can't replace it" }
-  }
+  if io.is_within(baseline_file, folder) { fail CantOpen { reason: BaselineInside {}.text() } }
 
   baseline = Baseline.decode(io.read(baseline_file)) catch table_file.Invalid(e) {
     fail CantOpen { reason: "{baseline_file.display()}: {e}" }
   }
 
+  var workspace = Workspace { folder, baseline_file, baseline_stat: io.stat(baseline_file) }
   rescued = list_rescued(folder)
   table_path = table_in(folder)
-  contents = read_if_there(table_path) else {
-    workspace = Workspace { folder, known_table: none }
-    return Opened { workspace, baseline, map: baseline.map, is_report_stale: false, rescued }
-  }
+  contents = read_if_there(table_path)
+    else return Opened { workspace, baseline, map: baseline.map, is_report_stale: false, rescued }
 
   Decoded { map, dropped_mark } = table_file.decode(contents) catch e {
     fail CantOpen { reason: "{table_path.display()}: {e}" }
@@ -107,7 +118,7 @@ pub fn open(baseline_file: Path, folder: Path) -> Opened {
 
   is_report_stale = contents != table_file.encode(map).bytes
     or read_if_there(report_in(folder)) != report.text(baseline, map).into_bytes()
-  workspace = Workspace { folder, known_table: Frozen.of(contents) }
+  workspace.known_table = Frozen.of(contents)
   Opened { workspace, baseline, map, dropped_mark, is_report_stale, rescued }
 }
 
@@ -162,18 +173,27 @@ pub fn Workspace.save(edit self, baseline: Baseline, map: Calibration, agreed: [
   spec report_path = report_in(old @folder)
   claim never uses files except [
     files.read,
-    io.make_folders,
-    io.lock,
-    io.remove,
+    io.Folder.open_or_create,
+    io.Folder.lock,
+    io.Folder.remove,
     file_changes.save_by_writer,
     Writer.add,
     Writer.sync,
-    io.save_new,
+    io.Folder.save_new,
   ]
-  claim before io.remove(path, _) { path.bytes == report_path.bytes and io.lock returned _ }
+  claim before io.Folder.open_or_create(path) { path.bytes == (old @folder).bytes }
+  claim before io.Folder.remove(_, name, _) { name == "report.txt" and io.Folder.lock returned _ }
+
+  // Whatever has been agreed to, the baseline is looked for first, and again before a file goes.
+  claim before io.Folder.open_or_create(_) { last Workspace.holds_baseline returned false }
+  claim before io.Folder.remove(_, _, _) {
+    after Writer.sync(_) returned _ { last Workspace.holds_baseline returned false }
+  }
+
+  claim if Workspace.holds_baseline returned true { fails BaselineInside(_) }
 
   // Nothing is touched until each file is either agreed to, or seen not to be someone else's.
-  claim before io.remove(_, _) {
+  claim before io.Folder.remove(_, _, _) {
     agreed.has(:table_json) or any read_if_there(path) returned found {
       path.bytes == table_path.bytes
         and if found is some(there) {
@@ -182,35 +202,41 @@ pub fn Workspace.save(edit self, baseline: Baseline, map: Calibration, agreed: [
     }
   }
 
-  claim before io.remove(_, _) {
+  claim before io.Folder.remove(_, _, _) {
     agreed.has(:report_txt)
       or (last is_foreign_report(path) returned false and path.bytes == report_path.bytes)
   }
 
-  claim if fails NeedsConsent(_) { io.remove never called }
+  claim if fails NeedsConsent(_) | BaselineInside(_) { io.Folder.remove never called }
 
   // The old report stays until the whole of the new table is on the disk.
-  claim before io.remove(_, _) { Writer.sync returned _ }
+  claim before io.Folder.remove(_, _, _) { Writer.sync returned _ }
   claim before Writer.sync(_) { Writer.add returned _ }
   claim before Writer.add(_, data) { data == table_file.encode(map) }
   claim before file_changes.save_by_writer(path, _, _) { path.bytes == table_path.bytes }
 
   // Two files can't be replaced at once. In this order, a crash can leave no report, but never one
   // about another table.
-  claim before io.save_new(path, data, _) {
-    io.remove returned _
+  claim before io.Folder.save_new(_, name, data, _, _) {
+    io.Folder.remove returned _
       and file_changes.save_by_writer returned _
-      and path.bytes == report_path.bytes
+      and name == "report.txt"
       and data == report.text(baseline, map)
   }
 
-  claim io.remove.calls.size <= 1 and Writer.add.calls.size <= 1 and io.save_new.calls.size <= 1
-  claim if succeeds { io.save_new returned _ }
+  claim io.Folder.remove.calls.size <= 1
+    and Writer.add.calls.size <= 1
+    and io.Folder.save_new.calls.size <= 1
+  claim if succeeds { io.Folder.save_new returned _ }
 
   (contents, report_text) = (table_file.encode(map).into_bytes(), report.text(baseline, map))
-  io.make_folders(@folder)
-  _lock = io.lock("{@folder}/", wait: lock_wait)
-  @check_before_replacing(contents, agreed)
+  if @holds_baseline() { fail BaselineInside {} }
+
+  // The open folder and the draft stay where they began, even if the folder's name leads elsewhere
+  // after the last check.
+  folder = io.Folder.open_or_create(@folder)
+  _lock = folder.lock(wait: lock_wait)
+  @check_before_replacing(folder, contents, agreed)
 
   // The draft becomes table.json only if all of this succeeds.
   file_changes.save_by_writer(table_in(@folder), (edit draft) => {
@@ -218,17 +244,18 @@ pub fn Workspace.save(edit self, baseline: Baseline, map: Calibration, agreed: [
     draft.sync()
 
     // That took a while, and other programs don't take the lock.
-    @check_before_replacing(contents, agreed)
-    io.remove(report_in(@folder))
+    @check_before_replacing(folder, contents, agreed)
+    folder.remove("report.txt")
   })
 
   @known_table = Frozen.of(contents)
 
   // Another program may have put a report.txt here since.
-  io.save_new(report_in(@folder), report_text, wait: lock_wait)
+  folder.save_new("report.txt", report_text)
 }
 
-fn Workspace.check_before_replacing(self, contents: [u8], agreed: [SavedFile]) {
+fn Workspace.check_before_replacing(self, folder: io.Folder, contents: [u8], agreed: [SavedFile]) {
+  if @holds_baseline() { fail BaselineInside {} }
   if not agreed.has(:table_json) and read_if_there(table_in(@folder)) is some(found) {
     if found != contents and @known_table?.value != found {
       fail NeedsConsent { file: :table_json }
@@ -238,6 +265,33 @@ fn Workspace.check_before_replacing(self, contents: [u8], agreed: [SavedFile]) {
   if not agreed.has(:report_txt) and is_foreign_report(report_in(@folder)) {
     fail NeedsConsent { file: :report_txt }
   }
+
+  // Those checks went by the folder's name, so they only count if it still leads to this folder.
+  (named, opened) = (io.stat(@folder), folder.stat())
+  if (named?.device, named?.inode) != (opened?.device, opened?.inode) {
+    fail io.error(@folder, :changed)
+  }
+}
+
+fn Workspace.holds_baseline(self) -> Bool {
+  is_named_inside = io.is_within(@baseline_file, @folder) catch e {
+    // A baseline whose name can no longer be followed needn't keep work from being saved.
+    if e.reason is :denied | :not_folder | :invalid { false } else { fail e }
+  }
+
+  // A save goes through a link that's named table.json, but replaces one that's named report.txt.
+  is_named_inside
+    or @is_baseline(file_details.metadata(table_in(@folder), follow: true))
+    or @is_baseline(file_details.metadata(report_in(@folder), follow: false))
+}
+
+// A hard link, as `cp -al` makes, doesn't count, since replacing it leaves the baseline as it is.
+fn Workspace.is_baseline(self, file: Metadata?) -> Bool {
+  file is some(found)
+    and @baseline_stat is some(was)
+    and (found.device, found.inode, found.size, found.modified)
+      == (was.device, was.inode, was.size, was.modified)
+    and found.links == 1
 }
 
 // A folder that can't be looked at isn't known to lack one.

@@ -408,3 +408,44 @@ test "a release is untouched, however and whenever in a save the folder's name c
   expect step < 80 or switched is none  // The steps reach past the end of the save.
   expect files_in(switched else "released") == release
 }
+
+test "a baseline that's moved into the folder is found, even if it has a new name" {
+  var session = reopen()
+  io.make_folders("work/old")
+  places: List<(Path, Bool)> = [
+    ("work/table.json", false),
+    ("work/report.txt", false),
+    ("work/table.json", true),
+    ("work/old/base.json", true),
+  ]
+  (moved, is_linked_back) = places[each(0..places.size)]
+  io.rename("base.json", moved)
+  if is_linked_back { file_details.make_symlink(moved, "base.json") }
+
+  before = copy Fs.files
+  expect session.save(raised(1), agreed: SavedFile.all) fails BaselineInside {}
+  expect Fs.files == before
+}
+
+test "a table that's a hard link to the baseline is saved, and the baseline stays as it was" {
+  io.make_folders("work")
+  file_details.make_hard_link("base.json", "work/table.json")
+  save_new_session(raised(1))
+  expect reopen().map == raised(1) and reopen().baseline.map == samples.small()
+}
+
+test "work is still saved if the baseline has gone, or is out of reach" {
+  Fs.files["shelf/base.json"] = copy Fs.files["base.json"]
+  var session = open("shelf/base.json", "work")
+  match each("removed", "replaced by a file", "closed") {
+    "removed" => io.remove_tree("shelf")
+    "closed" => file_details.chmod("shelf", 0)
+    else => {
+      io.remove_tree("shelf")
+      io.save("shelf", "")
+    }
+  }
+
+  for steps in 1..=2 { session.save(raised(steps)) }
+  expect reopen().map == raised(2)
+}
