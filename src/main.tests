@@ -843,3 +843,32 @@ test "a save doesn't offer to replace the baseline" with scenarios {
     expect files_in("released") == release and not screen(editor).contains("Replace")
   })
 }
+
+// Says whether the screen has this text, wherever its lines are wrapped.
+fn says(editor: HostProcess, text: Str) -> Bool {
+  screen(editor).words().list().join(" ").contains(text)
+}
+
+const plain_advice = "To carry on from it, quit and rename it to table.json."
+
+const careful_advice = "table.json may be newer. To carry on from the rescued work instead, quit,"
+  + " copy table.json somewhere safe, and rename the rescued file to table.json."
+
+test "the advice on rescued work doesn't cost a table that was saved since" with scenarios {
+  with_example(() => {
+    lost = start_editor()
+    lost.type_text(">\x03")
+    expect lost.wait_for_exit(5s) == 130
+
+    editor = start_editor()
+    expect says(editor, "unsaved-1.json") and says(editor, plain_advice)
+    finish(editor, "a*1.05\rs")
+
+    saved = files_in("work")
+    again = start_command("base.json work", has_terminal: true)
+    press(again, "", "157.50 3150")
+    expect says(again, "The folder has 1 file of rescued work: unsaved-1.json.")
+    expect says(again, careful_advice) and not says(again, plain_advice)
+    expect files_in("work") == saved
+  })
+}
