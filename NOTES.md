@@ -57,6 +57,6 @@
 - If another program writes either file while the new table is being written, the save asks about it. If it puts a report.txt there once the old one has gone, the save fails and says so, and the next `s` asks about it.
 - `q` asks before it loses changes. After Ctrl-C, SIGTERM, SIGINT, SIGHUP, SIGQUIT or a lost terminal, they go to a new `unsaved-N.json` in the folder, or are printed if that fails. The four signals keep them even while the terminal is frozen. Any other that ends the editor, such as SIGKILL, loses them.
 - A rescue takes the number after the highest in the folder. If that fails, as when the folder can no longer be listed or the name would be too long, it tries the first free number before it gives up.
-- If the folder has files named `unsaved-N.json`, where N is digits, the opening screen says how many, names the one with the highest number, and says to rename it to table.json to carry on from it. The editor never loads, changes or removes them. A folder that can't be listed isn't opened.
+- If the folder has files named `unsaved-N.json`, where N is digits, the opening screen says how many, names the one with the highest number, and says to rename it to table.json to carry on from it. If the folder has a table.json, it says that this may be newer, and to copy it somewhere safe first. It doesn't try to tell which is newer. The editor never loads, changes or removes them. A folder that can't be listed isn't opened.
 - What's said on opening stays until the first key.
 - The exit code is 0 after `q`, 130 after Ctrl-C, 1 if the files or the terminal can't be used, and 2 for wrong arguments.

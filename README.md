@@ -53,7 +53,7 @@ A save is refused if the baseline has come to be inside the folder, as when the 
 
 If table.json is write-protected, or there's no room to write it, both files stay as they were. A later failure can leave the folder without a report, and the message then adds `report.txt is missing.` A crash or a signal during a save can do that too, and the next start says so.
 
-If the editor is interrupted, as by a hangup, it keeps your changes in a new `unsaved-N.json`, numbered after the highest in the folder. The opening screen tells you of such files for as long as they're there, and names the highest. To carry on from one, quit and rename it to table.json. The editor never loads, changes or removes them by itself.
+If the editor is interrupted, as by a hangup, it keeps your changes in a new `unsaved-N.json`, numbered after the highest in the folder. The opening screen tells you of such files for as long as they're there, and names the highest. To carry on from one, quit and rename it to table.json. **If there's a table.json already, it may be newer, so copy it somewhere safe first.** The editor never loads, changes or removes them by itself.
 
 ## The table's file
 For your own controller, copy [examples/baseline.json](examples/baseline.json) and change it. Every number in it is a stored integer, apart from `step` and `max_points`.
@@ -112,7 +112,7 @@ These proofs don't say what text is written for a table or its report, what goes
 - The number of cells that `b` says it put back, and which cell it names when it's refused.
 - The saved table's text, by reading it back, and that a sound file is opened.
 - That a review mark is dropped when any value in its file is changed, and kept when only the layout is, in the table and the baseline.
-- Which files count as rescued work, which number a rescue takes, and that all the opening warnings can be read together at 80 by 24.
+- Which files count as rescued work, which number a rescue takes, the advice on carrying on from one, and that all the opening warnings can be read together at 80 by 24.
 - The report's text. A test rebuilds generated tables from their reports, and checks each column of the cells that differ or were removed, and all three counts. Its flags, digests, review line, room and response change are tested on examples.
 - That the screen's numbers can be read whole at 80 by 24, with generated ranges and steps of up to 100.
 - Saving, with simulated crashes, power cuts and failing disks, and that two editors take turns and ask before one replaces the other's table.

@@ -346,11 +346,11 @@ test "rescued work is mentioned at each start, until it's renamed" with scenario
     rescued = contents_of("work/unsaved-1.json")
 
     // The second time, there's a table.json too.
-    for _ in 0..2 {
+    for advice in [plain_advice, careful_advice] {
       editor = start_editor()
       expect screen(editor).contains("1.50   30")
       expect screen(editor).contains("The folder has 1 file of rescued work: unsaved-1.json.")
-      expect screen(editor).contains("To carry on from it, quit and rename it to table.json.")
+      expect says(editor, advice)
       finish(editor, "s")
       expect read_file("work/unsaved-1.json") == rescued
     }
@@ -404,7 +404,7 @@ test "all that's said on opening can be read at 80 by 24, however full the scree
       "table.json's review mark was dropped: its seal is missing.",
       "report.txt is missing or out of date. Press s to write it.",
       "The folder has 2 files of rescued work. The highest is {name}.",
-      "To carry on from it, quit and rename it to table.json.",
+      careful_advice,
     ] {
       expect shown.contains(sentence.replace(" ", ""))
     }

@@ -20,10 +20,19 @@ pub fn warnings(opened: Opened) -> List<Text> {
     count = opened.rescued.size.with_noun("file", "files")
     which = if opened.rescued.size == 1 { ":" } else { ". The highest is" }
     lines.push("The folder has {count} of rescued work{which} {highest}.")
-    lines.push("To carry on from it, quit and rename it to table.json.")
+    lines.push(rescue_advice(opened.workspace.has_table()))
   }
 
   lines
+}
+
+fn rescue_advice(has_table: Bool) -> Text {
+  if not has_table {
+    return "To carry on from it, quit and rename it to table.json."
+  }
+
+  "table.json may be newer. To carry on from the rescued work instead, quit, copy table.json"
+    + " somewhere safe, and rename the rescued file to table.json."
 }
 
 table explain(why: DroppedMark) -> Str {

@@ -122,6 +122,9 @@ pub fn open(baseline_file: Path, folder: Path) -> Opened {
   Opened { workspace, baseline, map, dropped_mark, is_report_stale, rescued }
 }
 
+// Says whether the folder had a table.json when this editor last read or wrote it.
+pub fn Workspace.has_table(self) -> Bool { @known_table is not none }
+
 // Keeps work that wasn't saved under the number after the highest, and returns its path.
 pub fn Workspace.rescue(self, map: Calibration) -> Path {
   // It can't replace anything.
