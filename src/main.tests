@@ -872,3 +872,40 @@ test "the advice on rescued work doesn't cost a table that was saved since" with
     expect files_in("work") == saved
   })
 }
+
+const last_record = "table.json is missing, and report.txt may be the last record of it."
+
+test "a report whose table has gone is only replaced after a yes" with scenarios {
+  with_example(() => {
+    finish(start_editor(), "a*1.05\rs")
+    scenarios.remove_file("work/table.json")
+    left_over = files_in("work")
+    editor = start_editor()
+    expect screen(editor).contains(last_record)
+
+    press(editor, "s", "Replace report.txt?")
+    expect_all(screen(editor), ["table.json is missing, and", "the last record of it."])
+    press(editor, each("n", escape), "q quit")
+    expect files_in("work") == left_over
+    expect contents_of("work/report.txt").contains("Cells that differ: 35\n")
+
+    press(editor, "s", "Replace report.txt?")
+    press(editor, "y", "Saved table.json")
+    expect first_cell("work/table.json") == 0
+    expect contents_of("work/report.txt").contains("Cells that differ: 0\n")
+    finish(editor, ">s")
+    expect first_cell("work/table.json") == 1
+  })
+}
+
+test "a yes to table.json doesn't cover its report once that table has gone" with scenarios {
+  with_example(() => {
+    (first, second) = (start_editor(), start_editor())
+    finish(first, "a*1.05\rs")
+    press(second, "s", "Replace table.json?")
+    scenarios.remove_file("work/table.json")
+    press(second, "y", "Replace report.txt?")
+    expect contents_of("work/report.txt").contains("Cells that differ: 35\n")
+    press(second, "y", "Saved table.json")
+  })
+}
