@@ -42,3 +42,10 @@ test "following the advice on rescued work never loses a table" (folder: Folder)
   expect before_renaming.contains("copy table.json somewhere safe")
     == (folder.table is not none and renaming is not none)
 }
+
+test "a missing table is mentioned just if it has left one of the editor's reports" (
+  folder: Folder,
+) {
+  expect folder.said().contains("table.json is missing")
+    == (folder.table is none and folder.report is some(:up_to_date | :out_of_date))
+}

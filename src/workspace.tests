@@ -254,6 +254,45 @@ test "nothing is touched until each file that's someone else's has been agreed t
   }
 }
 
+// What can happen in a folder, between the saves of an editor that stays open.
+type Event =
+  | delete_table
+  | break_table_link
+  | delete_report
+  | other_save
+  | restart
+  | save(List<SavedFile>)
+
+test "a report whose table has gone lasts until there's a yes to replacing it" (
+  events: List<Event>,
+) {
+  var session = reopen()
+  session.save(raised(1))
+  for event in events {
+    match event {
+      :delete_table => io.remove("work/table.json")
+      :break_table_link => {
+        for name in ["table.json", "gone.json"] { io.remove("work/{name}") }
+        file_details.make_symlink("gone.json", "work/table.json")
+      }
+      :delete_report => io.remove("work/report.txt")
+      :other_save => {
+        var other = reopen()
+        other.save(raised(3), agreed: SavedFile.all)
+      }
+      :restart => session = reopen()
+      :save(agreed) => {
+        before = copy Fs.files
+        is_last_record = io.stat("work/table.json") is none and io.exists("work/report.txt")
+        var asked: SavedFile? = none
+        session.save(raised(2), agreed) catch NeedsConsent(needed) { asked = needed.file }
+        expect (asked == :report_txt) == (is_last_record and not agreed.has(:report_txt))
+        expect if asked is none { reopen().map == raised(2) } else { Fs.files == before }
+      }
+    }
+  }
+}
+
 test "notes that arrive partway through a save aren't replaced" {
   save_new_session(raised(1))
   (was_saved, _) = tasks.all(try_second_save, () => {
