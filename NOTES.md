@@ -21,6 +21,7 @@
 15. `b` changes no cell outside the selection, and no axis point.
 16. If table.json is write-protected or doesn't fit, a save changes neither file.
 17. A save never replaces the baseline, even if the folder's name has come to lead elsewhere since I opened it.
+18. A report whose table has gone is never replaced without my yes.
 
 ## Other rules
 - The baseline is a separate file that the engineer names, and that's only read. So a report covers all the work since that baseline, however many sessions it took.
@@ -53,6 +54,7 @@
 - Apart from rule 16, a failure, a crash or a signal during a save can leave the folder without a report. Whenever a file operation fails a save and the folder then has no report, the message adds `report.txt is missing.` If there's room for the table but not its report, the table is saved alone. The editor says so when it next opens, and `s` writes it again.
 - If table.json has changed since this editor read it, saving asks before replacing it.
 - Saving also asks before replacing a report.txt that isn't the editor's own, which it is just when its first line is `Brake calibration report`. That line may end in LF or CR LF. An empty file, a folder, a broken link and a file that may not be read are all someone else's.
+- If the folder has the editor's own report.txt and no table.json, the editor opens on the baseline, and says that the report may be the last record of the table. Any save that finds the folder so asks before replacing report.txt, and gives that reason. A table.json that's a broken link counts as missing.
 - Neither file is touched until each question has had a `y`. A yes covers only the file that it was asked about, whatever that holds by then, and only for that one save. `n` or Esc leaves both files as they were, and the changes unsaved.
 - If another program writes either file while the new table is being written, the save asks about it. If it puts a report.txt there once the old one has gone, the save fails and says so, and the next `s` asks about it.
 - `q` asks before it loses changes. After Ctrl-C, SIGTERM, SIGINT, SIGHUP, SIGQUIT or a lost terminal, they go to a new `unsaved-N.json` in the folder, or are printed if that fails. The four signals keep them even while the terminal is frozen. Any other that ends the editor, such as SIGKILL, loses them.

@@ -42,7 +42,7 @@ The two are probed wherever a pedal point of either crosses a speed point of eit
 The report ends with the baseline's cells that were removed, and the same comparison with the baseline. A report from before it had those sections is out of date, and `s` writes it again.
 
 ## The folder
-`s` asks before it replaces a table.json that has changed since the editor read it, or a report.txt that isn't the editor's own. If both need asking about, neither is touched until you've said yes to both.
+`s` asks before it replaces a table.json that has changed since the editor read it, or a report.txt that isn't the editor's own. It also asks if table.json has gone and left its report, which may be the last record of it, and the opening screen warns of that too. If both need asking about, neither is touched until you've said yes to both.
 
 A report.txt is the editor's own just when its first line is `Brake calibration report`. So **notes that you add below that line are replaced without a question.**
 
@@ -102,7 +102,7 @@ Nothing is proved about places that only one table covers. The wording, the span
 - The lists behind the report have each new, changed or removed cell, inserted or removed point and changed jump limit or room once, and nothing else. If they're empty, the table differs from the baseline in its review mark at most.
 - A save writes a draft of the current table to the disk, removes the old report, makes the draft table.json, and then writes that table's report. No step begins unless the last has succeeded, and the save only counts once they all have.
 - A save looks for the baseline in the folder before it does anything else, and again once the draft is written. If it finds it, neither file is touched, whatever you've agreed to. Finding it is only tested.
-- A save touches neither file until each is found to be missing or the editor's own, or you've agreed to replace it. Only `y` agrees, and just for the file that was asked about. Telling whose each file is, and forgetting your yes after that save, are only tested.
+- A save touches neither file until each is found to be missing or the editor's own, or you've agreed to replace it. The editor's own report needs your yes too, unless a table.json is found beside it. Only `y` agrees, and just for the file that was asked about. Telling whose each file is, and forgetting your yes after that save, are only tested.
 - The only other write is the rescue of unsaved changes. It makes a new file, and can't replace one.
 
 These proofs don't say what text is written for a table or its report, what goes in a rescued file, or what a crash leaves on the disk. Nor do they keep two editors from replacing each other's work. Another program that writes either file just after a save has checked it can still lose what it wrote.
@@ -118,7 +118,7 @@ These proofs don't say what text is written for a table or its report, what goes
 - Saving, with simulated crashes, power cuts and failing disks, and that two editors take turns and ask before one replaces the other's table.
 - That a table that's write-protected or doesn't fit leaves both files as they were, and that a failed save says so just if the report is missing.
 - That a release is untouched if the folder's name comes to lead to it, before any one file operation of a save.
-- Noticing a stale report, and keeping unsaved changes after an interruption, even on a frozen terminal.
+- Noticing a stale report or one whose table has gone, and keeping unsaved changes after an interruption, even on a frozen terminal.
 
 ## What's checked at run time
 - The runtime lets the program read only the baseline and the folder, and write only inside the folder, even through a link. The editor checks that the baseline is outside the folder when it starts, and in every save. Together, those keep a save from touching the baseline, apart from the limits under [The folder](#the-folder).

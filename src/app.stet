@@ -13,7 +13,7 @@ import ./response { Position }
 import ./response_change
 import ./reverting
 import ./scale { Amount, Scale, Stored }
-import ./workspace { SavedFile }
+import ./workspace { Loss, SavedFile }
 
 pub type Question =
   | pressure
@@ -27,7 +27,7 @@ pub data Prompt { question: Question, text: Text }
 
 // `agreed` has the files that the user has said yes to replacing, since they pressed s.
 pub data SaveRequest { agreed: List<SavedFile> = [] }
-pub type Dialog = help | confirm_quit | confirm_overwrite(SavedFile, SaveRequest)
+pub type Dialog = help | confirm_quit | confirm_overwrite(Loss, SaveRequest)
 
 // The outcome of the last key.
 pub type Notice = done(Text) | refused(Text) | warning(Text)

@@ -1,7 +1,8 @@
 // The boxes that open over the table.
 import extra/term_ui as ui
 import ./app { App, Dialog, SaveRequest }
-import ./workspace { SavedFile }
+import ./opening
+import ./workspace { Loss }
 
 const key_guide: List<(Text, Text)> = [
   ("arrows", "move; Home, End, PgUp and PgDn go to the edges"),
@@ -25,9 +26,9 @@ const key_guide: List<(Text, Text)> = [
 pub fn show(edit app: App, dialog: Dialog) {
   // Only y agrees to replace a file, and it adds just the one that was asked about.
   claim if app.save_request != old app.save_request {
-    dialog is :confirm_overwrite(file, request)
+    dialog is :confirm_overwrite(loss, request)
       and app.save_request is some(next)
-      and next.agreed == request.agreed + [file]
+      and next.agreed == request.agreed + [loss.file]
       and any ui.is_pressed(key, _, _) returned is_down { is_down and key == :char('y') }
   }
 
@@ -45,21 +46,22 @@ pub fn show(edit app: App, dialog: Dialog) {
       ui.text("Your changes since the last save will be lost.")
       if is_confirmed(edit app, "quit") { ui.quit() }
     })
-    :confirm_overwrite(file, request) => {
-      (name, harm) = overwrite_question(file)
+    :confirm_overwrite(loss, request) => {
+      (name, harm) = overwrite_question(loss)
       ui.dialog(name, "Replace {name}?", gap: 1, () => {
         ui.text(harm)
         if is_confirmed(edit app, "replace it") {
-          app.save_request = SaveRequest { agreed: request.agreed + [file] }
+          app.save_request = SaveRequest { agreed: request.agreed + [loss.file] }
         }
       })
     }
   }
 }
 
-table overwrite_question(file: SavedFile) -> (Str, Str) {
-  :table_json => ("table.json", "It has changed since this editor read it. Saving will lose those changes.")
-  :report_txt => ("report.txt", "It isn't one of this editor's reports. Saving will lose it.")
+table overwrite_question(loss: Loss) -> (Str, Str) {
+  :changed_table  => ("table.json", "It has changed since this editor read it. Saving will lose those changes.")
+  :foreign_report => ("report.txt", "It isn't one of this editor's reports. Saving will lose it.")
+  :last_record    => ("report.txt", opening.table_is_missing)
 }
 
 fn is_confirmed(edit app: App, action: Str) -> Bool {

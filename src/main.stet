@@ -69,7 +69,7 @@ fn State.save_if_requested(edit self) {
   @app.saved = none
   @workspace.save(@app.baseline, @app.map, request.agreed) catch e {
     match e {
-      NeedsConsent(needed) => @app.dialog = :confirm_overwrite(needed.file, request)
+      NeedsConsent(needed) => @app.dialog = :confirm_overwrite(needed.loss, request)
       BaselineInside(reason) => @app.set_notice(:warning("Not saved: {reason}"))
       io.Error(reason) => {
         loss = if @workspace.is_report_missing() { "\nreport.txt is missing." } else { "" }

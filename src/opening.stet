@@ -2,6 +2,8 @@
 import ./table_file { DroppedMark }
 import ./workspace { Opened }
 
+pub const table_is_missing = "table.json is missing, and report.txt may be the last record of it."
+
 pub fn warnings(opened: Opened) -> List<Text> {
   var lines = List<Text>()
   if opened.baseline.dropped_mark is some(why) {
@@ -15,6 +17,8 @@ pub fn warnings(opened: Opened) -> List<Text> {
   if opened.is_report_stale {
     lines.push("report.txt is missing or out of date. Press s to write it.")
   }
+
+  if opened.is_report_last_record { lines.push(table_is_missing) }
 
   if opened.rescued.last() is some(highest) {
     count = opened.rescued.size.with_noun("file", "files")

@@ -26,7 +26,9 @@ pub data Opened {
   map: Calibration,
   // This is about table.json. The baseline has its own.
   dropped_mark: DroppedMark? = none,
-  is_report_stale: Bool,
+  is_report_stale: Bool = false,
+  // The folder has one of the editor's reports, but no table.json.
+  is_report_last_record: Bool = false,
   // The names of the files of rescued work, from the lowest number to the highest.
   rescued: List<Text>,
 }
@@ -39,8 +41,15 @@ CantOpen is Shown {
 
 pub type SavedFile = table_json | report_txt
 
-// Saving would replace someone else's file, so nothing was touched.
-pub data NeedsConsent { file: SavedFile }
+// What a save may only replace after a yes to that file.
+pub table Loss   | file: SavedFile {
+  changed_table  | :table_json
+  foreign_report | :report_txt
+  last_record    | :report_txt
+}
+
+// Saving would lose something, so nothing was touched.
+pub data NeedsConsent { loss: Loss }
 
 // Saving could replace the baseline, so nothing was touched.
 pub data BaselineInside {}
@@ -103,8 +112,10 @@ pub fn open(baseline_file: Path, folder: Path) -> Opened {
   var workspace = Workspace { folder, baseline_file, baseline_stat: io.stat(baseline_file) }
   rescued = list_rescued(folder)
   table_path = table_in(folder)
-  contents = read_if_there(table_path)
-    else return Opened { workspace, baseline, map: baseline.map, is_report_stale: false, rescued }
+  contents = read_if_there(table_path) else {
+    is_report_last_record = find_report(report_in(folder)) is :own
+    return Opened { workspace, baseline, map: baseline.map, is_report_last_record, rescued }
+  }
 
   Decoded { map, dropped_mark } = table_file.decode(contents) catch e {
     fail CantOpen { reason: "{table_path.display()}: {e}" }
@@ -156,21 +167,23 @@ fn rescue_after(folder: Path, take taken: big.Integer, contents: Str) -> Path {
   }
 }
 
+type FoundReport = missing | own | foreign
+
 // Whatever has no first line that can be read is someone else's too, such as a folder or a broken
 // link.
-fn is_foreign_report(path: Path) -> Bool {
+fn find_report(path: Path) -> FoundReport {
   file = io.open(path) catch io.Error { reason: :missing | :denied | :link, .. } {
-    return io.exists(path)
+    return if io.exists(path) { :foreign } else { :missing }
   }
 
-  if file.stat().kind is not :file { return true }
+  if file.stat().kind is not :file { return :foreign }
 
   var start = List.filled(report.start_size, u8(0))
   size = file.read_at(0, edit start)
-  not report.is_own(start[..size])
+  if report.is_own(start[..size]) { :own } else { :foreign }
 }
 
-// `agreed` has the files that may be replaced even if someone else has put them there.
+// `agreed` has the files that may be replaced whatever they hold.
 pub fn Workspace.save(edit self, baseline: Baseline, map: Calibration, agreed: [SavedFile]) {
   spec table_path = table_in(old @folder)
   spec report_path = report_in(old @folder)
@@ -205,9 +218,14 @@ pub fn Workspace.save(edit self, baseline: Baseline, map: Calibration, agreed: [
     }
   }
 
+  // Even the editor's own report needs a yes, unless its table is there.
   claim before io.Folder.remove(_, _, _) {
     agreed.has(:report_txt)
-      or (last is_foreign_report(path) returned false and path.bytes == report_path.bytes)
+      or (last find_report(path) returned :missing and path.bytes == report_path.bytes)
+      or (last find_report(path) returned :own
+        and path.bytes == report_path.bytes
+        and last read_if_there(beside) returned some(_)
+        and beside.bytes == table_path.bytes)
   }
 
   claim if fails NeedsConsent(_) | BaselineInside(_) { io.Folder.remove never called }
@@ -259,14 +277,19 @@ pub fn Workspace.save(edit self, baseline: Baseline, map: Calibration, agreed: [
 
 fn Workspace.check_before_replacing(self, folder: io.Folder, contents: [u8], agreed: [SavedFile]) {
   if @holds_baseline() { fail BaselineInside {} }
-  if not agreed.has(:table_json) and read_if_there(table_in(@folder)) is some(found) {
+  saved_table = read_if_there(table_in(@folder))
+  if not agreed.has(:table_json) and saved_table is some(found) {
     if found != contents and @known_table?.value != found {
-      fail NeedsConsent { file: :table_json }
+      fail NeedsConsent { loss: :changed_table }
     }
   }
 
-  if not agreed.has(:report_txt) and is_foreign_report(report_in(@folder)) {
-    fail NeedsConsent { file: :report_txt }
+  if not agreed.has(:report_txt) {
+    match find_report(report_in(@folder)) {
+      :foreign => fail NeedsConsent { loss: :foreign_report }
+      :own if saved_table is none => fail NeedsConsent { loss: :last_record }
+      :own | :missing => {}
+    }
   }
 
   // Those checks went by the folder's name, so they only count if it still leads to this folder.

@@ -187,7 +187,7 @@ test "someone else's table is only replaced on request" {
   session.save(raised(1))
   session.save(raised(2))
   save_new_session(raised(3))
-  expect session.save(raised(4)) fails NeedsConsent { file: :table_json }
+  expect session.save(raised(4)) fails NeedsConsent { loss: :changed_table }
   expect reopen().map == raised(3) and not reopen().is_report_stale
 
   session.save(raised(4), agreed: [:table_json])
@@ -206,13 +206,17 @@ test "a report is replaced without a question just if its first line is the edit
     ("brake calibration report\n", false),
     ("\nBrake calibration report\n", false),
   )
+
+  // Without a table, even the editor's own report is asked about.
+  if is_own or each(true, false) { save_new_session(raised(2)) }
   Fs.files["work/report.txt"] = copy contents.bytes
+  before = copy Fs.files
   if is_own {
     save_new_session(raised(1))
     expect not reopen().is_report_stale
   } else {
-    expect save_new_session(raised(1)) fails NeedsConsent { file: :report_txt }
-    expect io.read_text("work/report.txt") == contents and not io.exists("work/table.json")
+    expect save_new_session(raised(1)) fails NeedsConsent { loss: :foreign_report }
+    expect Fs.files == before
   }
 }
 
@@ -225,7 +229,7 @@ test "a report.txt that isn't text, or isn't a file, is someone else's" {
     else => file_details.make_symlink("gone.txt", "work/report.txt")
   }
 
-  expect session.save(raised(1)) fails NeedsConsent { file: :report_txt }
+  expect session.save(raised(1)) fails NeedsConsent { loss: :foreign_report }
   session.save(raised(1), agreed: [:report_txt])
   expect not reopen().is_report_stale
 }
@@ -246,7 +250,8 @@ test "nothing is touched until each file that's someone else's has been agreed t
 
   before = copy Fs.files
   if foreign.first_where(file => not agreed.has(file)) is some(unasked) {
-    expect session.save(raised(2), agreed) fails NeedsConsent { file: unasked }
+    wanted: Loss = if unasked is :table_json { :changed_table } else { :foreign_report }
+    expect session.save(raised(2), agreed) fails NeedsConsent { loss: wanted }
     expect Fs.files == before
   } else {
     session.save(raised(2), agreed)
@@ -285,7 +290,7 @@ test "a report whose table has gone lasts until there's a yes to replacing it" (
         before = copy Fs.files
         is_last_record = io.stat("work/table.json") is none and io.exists("work/report.txt")
         var asked: SavedFile? = none
-        session.save(raised(2), agreed) catch NeedsConsent(needed) { asked = needed.file }
+        session.save(raised(2), agreed) catch NeedsConsent(needed) { asked = needed.loss.file }
         expect (asked == :report_txt) == (is_last_record and not agreed.has(:report_txt))
         expect if asked is none { reopen().map == raised(2) } else { Fs.files == before }
       }
@@ -316,7 +321,7 @@ test "nor is a file that arrives while the new table is being written" {
 }
 
 fn is_saved(take session: Opened, map: Calibration) -> Bool {
-  session.save(map) catch NeedsConsent { file: :table_json } { return false }
+  session.save(map) catch NeedsConsent { loss: :changed_table } { return false }
   true
 }
 

@@ -14,7 +14,7 @@ fn main() {
   editor.press(">s", "Replace report.txt?")
   editor.press("y", "Saved table.json")
 
-  // Agreeing to replace the table skips the read that would notice the link.
+  // A yes to replacing the table doesn't let a save follow a link out of the folder.
   io.save("work/table.json", "someone else's")
   editor.press(">s", "Replace table.json?")
   io.remove("work/table.json")
