@@ -909,3 +909,32 @@ test "a yes to table.json doesn't cover its report once that table has gone" wit
     press(second, "y", "Saved table.json")
   })
 }
+
+const stale_report = "report.txt is missing or out of date. Press s to write it."
+
+test "saved work opens and saves, though report.txt may not be read" with scenarios {
+  with_example(() => {
+    finish(start_editor(), ">s")
+    set_mode("work/report.txt", 0)
+    editor = start_editor()
+    expect_all(screen(editor), [stale_report, "0.05 bar (#1)"])
+    press(editor, ">s", "Replace report.txt?")
+    press(editor, "y", "Saved table.json")
+    expect first_cell("work/table.json") == 2 and has_no_warning(screen(start_editor()))
+  })
+}
+
+test "saved work opens though report.txt is a folder, and what's in that is kept" with scenarios {
+  with_example(() => {
+    finish(start_editor(), ">s")
+    scenarios.remove_file("work/report.txt")
+    write_file("work/report.txt/notes.txt", "Bench notes")
+    editor = start_editor()
+    expect_all(screen(editor), [stale_report, "0.05 bar (#1)"])
+    press(editor, ">s", "Replace report.txt?")
+    press(editor, "y", "Not saved: ")
+    expect read_file("work/report.txt/notes.txt") == "Bench notes"
+    expect first_cell("work/table.json") == 1
+    expect main_host().run_function(() => io.list_names("work")) == ["report.txt", "table.json"]
+  })
+}
