@@ -234,6 +234,47 @@ test "a report.txt that isn't text, or isn't a file, is someone else's" {
   expect not reopen().is_report_stale
 }
 
+// All that can have the name report.txt, and yet no first line to read.
+type Unreadable =
+  | folder
+  | closed_folder
+  | closed_file
+  | pipe
+  | nothing
+  | loop_of_links
+  | below_a_file
+
+fn Unreadable.make(self, at: Path) {
+  match self {
+    :folder | :closed_folder => io.make_folders(at)
+    :closed_file => io.save(at, report.text(reopen().baseline, raised(1)))
+    :pipe => file_details.make_pipe(at, 0o644)
+    :nothing => file_details.make_symlink("gone.txt", at)
+    :loop_of_links => file_details.make_symlink("report.txt", at)
+    :below_a_file => file_details.make_symlink("../base.json/report.txt", at)
+  }
+
+  if self is :closed_folder | :closed_file { file_details.chmod(at, 0) }
+}
+
+test "whatever report.txt is, or leads to, the folder opens and a save asks about it" {
+  (kind, is_linked, has_table) = (each(Unreadable.all), each(false, true), each(true, false))
+  save_new_session(raised(1))
+  io.remove("work/report.txt")
+  if not has_table { io.remove("work/table.json") }
+  kind.make(if is_linked { "work/other" } else { "work/report.txt" })
+  other = io.stat_no_follow("work/other")
+  if is_linked { file_details.make_symlink("other", "work/report.txt") }
+
+  var session = reopen()
+  expect session.map == raised(if has_table { 1 } else { 0 })
+  expect session.is_report_stale == has_table and not session.is_report_last_record
+  expect session.save(raised(2)) fails NeedsConsent { loss: :foreign_report }
+  session.save(raised(2), agreed: [:report_txt])
+  expect reopen().map == raised(2) and not reopen().is_report_stale
+  expect io.stat_no_follow("work/other") == other
+}
+
 test "nothing is touched until each file that's someone else's has been agreed to" {
   var session = reopen()
   if each(true, false) { session.save(raised(1)) }
