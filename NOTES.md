@@ -53,7 +53,7 @@
 - If the folder's name comes to lead to another folder during a save, that save either fails with nothing changed, or finishes in the folder where it began.
 - Apart from rule 16, a failure, a crash or a signal during a save can leave the folder without a report. Whenever a file operation fails a save and the folder then has no report, the message adds `report.txt is missing.` If there's room for the table but not its report, the table is saved alone. The editor says so when it next opens, and `s` writes it again.
 - If table.json has changed since this editor read it, saving asks before replacing it.
-- Saving also asks before replacing a report.txt that isn't the editor's own, which it is just when its first line is `Brake calibration report`. That line may end in LF or CR LF. An empty file, a folder, a broken link and a file that may not be read are all someone else's.
+- Saving also asks before replacing a report.txt that isn't the editor's own, which it is just when its first line is `Brake calibration report`. That line may end in LF or CR LF. An empty file, a folder, a pipe, a link that's broken or leads out of the folder, and a file that may not be read are all someone else's. None keeps the table from opening, and each counts as a report that's out of date. After `y`, a link is replaced and what it leads to is untouched. A folder with something in it is kept, and that save fails with nothing changed.
 - If the folder has the editor's own report.txt and no table.json, the editor opens on the baseline, and says that the report may be the last record of the table. Any save that finds the folder so asks before replacing report.txt, and gives that reason. A table.json that's a broken link counts as missing.
 - Neither file is touched until each question has had a `y`. A yes covers only the file that it was asked about, whatever that holds by then, and only for that one save. `n` or Esc leaves both files as they were, and the changes unsaved.
 - If another program writes either file while the new table is being written, the save asks about it. If it puts a report.txt there once the old one has gone, the save fails and says so, and the next `s` asks about it.

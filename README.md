@@ -44,7 +44,7 @@ The report ends with the baseline's cells that were removed, and the same compar
 ## The folder
 `s` asks before it replaces a table.json that has changed since the editor read it, or a report.txt that isn't the editor's own. It also asks if table.json has gone and left its report, which may be the last record of it, and the opening screen warns of that too. If both need asking about, neither is touched until you've said yes to both.
 
-A report.txt is the editor's own just when its first line is `Brake calibration report`. So **notes that you add below that line are replaced without a question.**
+A report.txt is the editor's own just when its first line is `Brake calibration report`. So **notes that you add below that line are replaced without a question.** A report.txt that can't be read, such as a folder or a link that leads outside, is someone else's, and your table still opens. A save replaces a link and not what it leads to, and fails rather than remove a folder with something in it.
 
 A save is refused if the baseline has come to be inside the folder, as when the folder is a link that you've pointed at the baseline's. Your changes stay unsaved, and `s` works again once that's put right. Two limits remain:
 
@@ -118,6 +118,7 @@ These proofs don't say what text is written for a table or its report, what goes
 - Saving, with simulated crashes, power cuts and failing disks, and that two editors take turns and ask before one replaces the other's table.
 - That a table that's write-protected or doesn't fit leaves both files as they were, and that a failed save says so just if the report is missing.
 - That a release is untouched if the folder's name comes to lead to it, before any one file operation of a save.
+- That a table opens whatever its report.txt is.
 - Noticing a stale report or one whose table has gone, and keeping unsaved changes after an interruption, even on a frozen terminal.
 
 ## What's checked at run time

@@ -128,6 +128,7 @@ pub fn open(baseline_file: Path, folder: Path) -> Opened {
   }
 
   is_report_stale = contents != table_file.encode(map).bytes
+    or find_report(report_in(folder)) is not :own
     or read_if_there(report_in(folder)) != report.text(baseline, map).into_bytes()
   workspace.known_table = Frozen.of(contents)
   Opened { workspace, baseline, map, dropped_mark, is_report_stale, rescued }
@@ -172,7 +173,8 @@ type FoundReport = missing | own | foreign
 // Whatever has no first line that can be read is someone else's too, such as a folder or a broken
 // link.
 fn find_report(path: Path) -> FoundReport {
-  file = io.open(path) catch io.Error { reason: :missing | :denied | :link, .. } {
+  file = io.open(path) catch e {
+    if e.reason is not (:missing | :denied | :link | :invalid | :not_folder | :not_file) { fail e }
     return if io.exists(path) { :foreign } else { :missing }
   }
 
