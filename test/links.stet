@@ -22,7 +22,8 @@ fn main() {
   editor.press("y", "Not saved: ")
 
   io.remove("work/table.json")
-  editor.press("s", "Saved table.json")
+  editor.press("s", "Replace report.txt?")
+  editor.press("y", "Saved table.json")
   editor.quit()
   if io.read("base.json") != example { panic("the baseline changed") }
 }
