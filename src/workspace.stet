@@ -278,26 +278,30 @@ pub fn Workspace.save(edit self, baseline: Baseline, map: Calibration, agreed: [
 }
 
 fn Workspace.check_before_replacing(self, folder: io.Folder, contents: [u8], agreed: [SavedFile]) {
+  // The baseline is looked for last, so that there's never a question about its files.
+  loss = @loss_without_consent(contents, agreed)
   if @holds_baseline() { fail BaselineInside {} }
-  saved_table = read_if_there(table_in(@folder))
-  if not agreed.has(:table_json) and saved_table is some(found) {
-    if found != contents and @known_table?.value != found {
-      fail NeedsConsent { loss: :changed_table }
-    }
-  }
-
-  if not agreed.has(:report_txt) {
-    match find_report(report_in(@folder)) {
-      :foreign => fail NeedsConsent { loss: :foreign_report }
-      :own if saved_table is none => fail NeedsConsent { loss: :last_record }
-      :own | :missing => {}
-    }
-  }
 
   // Those checks went by the folder's name, so they only count if it still leads to this folder.
   (named, opened) = (io.stat(@folder), folder.stat())
   if (named?.device, named?.inode) != (opened?.device, opened?.inode) {
     fail io.error(@folder, :changed)
+  }
+
+  if loss is some(found) { fail NeedsConsent { loss: found } }
+}
+
+fn Workspace.loss_without_consent(self, contents: [u8], agreed: [SavedFile]) -> Loss? {
+  saved_table = read_if_there(table_in(@folder))
+  if not agreed.has(:table_json) and saved_table is some(found) {
+    if found != contents and @known_table?.value != found { return :changed_table }
+  }
+
+  if agreed.has(:report_txt) { return none }
+  match find_report(report_in(@folder)) {
+    :foreign => :foreign_report
+    :own if saved_table is none => :last_record
+    :own | :missing => none
   }
 }
 

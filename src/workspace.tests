@@ -463,9 +463,9 @@ fn files_in(folder: Path) -> List<(Text, Text)> {
 
 test "a release is untouched, however and whenever in a save the folder's name comes to lead to it" {
   switch = each(Switch.all)
-  for folder in ["released", "trial"] {
+  for (folder, steps) in [("released", 1), ("trial", each(1, 3))] {
     var first = open("base.json", "./{folder}")
-    first.save(raised(1))
+    first.save(raised(steps))
   }
 
   release = files_in("released")
@@ -479,12 +479,16 @@ test "a release is untouched, however and whenever in a save the folder's name c
   session = open("latest/table.json", "current")
   agreed: List<SavedFile> = each([], copy SavedFile.all)
   step = each(1..=80)
-  (_, switched) = sim.pause_at_file_operation(
+  asked: u8 = 2
+  (ending, switched) = sim.pause_at_file_operation(
     step,
     1s,
     () => sim.process(() => {
       var editor = copy session
-      editor.save(raised(2), agreed) catch _ { return 1 }
+      editor.save(raised(2), agreed) catch e {
+        return if e is NeedsConsent(_) { asked } else { 1 }
+      }
+
       0
     }),
     _ => switch_folders(switch),
@@ -492,6 +496,7 @@ test "a release is untouched, however and whenever in a save the folder's name c
 
   expect step < 80 or switched is none  // The steps reach past the end of the save.
   expect files_in(switched else "released") == release
+  expect ending != asked
 }
 
 test "a baseline that's moved into the folder is found, even if it has a new name" {
