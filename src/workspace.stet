@@ -212,12 +212,12 @@ pub fn Workspace.save(edit self, baseline: Baseline, map: Calibration, agreed: [
 
   // Nothing is touched until each file is either agreed to, or seen not to be someone else's.
   claim before io.Folder.remove(_, _, _) {
-    agreed.has(:table_json) or any read_if_there(path) returned found {
-      path.bytes == table_path.bytes
+    agreed.has(:table_json)
+      or (last read_if_there(path) returned found
+        and path.bytes == table_path.bytes
         and if found is some(there) {
           there == table_file.encode(map).bytes or (old @known_table)?.value == there
-        }
-    }
+        })
   }
 
   // Even the editor's own report needs a yes, unless its table is there.
@@ -240,6 +240,8 @@ pub fn Workspace.save(edit self, baseline: Baseline, map: Calibration, agreed: [
 
   // Two files can't be replaced at once. In this order, a crash can leave no report, but never one
   // about another table.
+  claim before io.Folder.remove(_, _, _) { file_changes.save_by_writer never returned _ }
+  claim file_changes.save_by_writer never returned _ or io.Folder.remove returned _
   claim before io.Folder.save_new(_, name, data, _, _) {
     io.Folder.remove returned _
       and file_changes.save_by_writer returned _
@@ -248,6 +250,7 @@ pub fn Workspace.save(edit self, baseline: Baseline, map: Calibration, agreed: [
   }
 
   claim io.Folder.remove.calls.size <= 1
+    and file_changes.save_by_writer.calls.size <= 1
     and Writer.add.calls.size <= 1
     and io.Folder.save_new.calls.size <= 1
   claim if succeeds { io.Folder.save_new returned _ }
