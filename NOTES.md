@@ -1,7 +1,7 @@
 # Notes
 
 ## Open questions about the spec
-- **Should `b` mark a table as reviewed when no cell differs, but its axes aren't the baseline's?** The ticket says to mark it once `Cells that differ` is 0. But that count is also 0 when a point was removed, or a jump limit or room was changed. Without the example's 20 mm row it's 0, and the response there is 15% higher. Nobody reviewed those values, so passing on the baseline's mark would break rule 10, and rule 12 too if the table is beyond its room. So there `b` puts the cells back, leaves the mark off and says why. `r` can still mark the table.
+None.
 
 ## Rules that must always hold
 1. Whatever I enter is stored as the nearest integer step, and every check looks at those integers.
@@ -40,7 +40,7 @@
 - A removal or a move changes no other cell, is one step to undo and drops any block. Until the next key, the screen gives the response change against the table as it just was.
 - `b` makes each selected cell the baseline's response at its position, even at a point that was inserted or moved. It's one step to undo, the cursor and the block stay, and the screen counts the cells that changed. If none would, the mark, undo and redo stay as they were.
 - If the baseline doesn't reach a selected cell, `b` is refused, and names the first by lowest pedal travel and then lowest speed.
-- If the baseline is reviewed, and `b` changes a cell and leaves the table with exactly the baseline's values, the table is reviewed too, and the screen says so. Typing those values doesn't bring the mark back.
+- If the baseline is reviewed, and `b` changes a cell and leaves the table with exactly the baseline's values, axes included, the table is reviewed too, and the screen says so. If no cell differs but an axis does, the mark stays off, and the screen says why. Typing those values doesn't bring the mark back.
 - The response change compares two tables' probe answers wherever a pedal point of either crosses a speed point of either, within what both cover. It gives the largest rise and the largest fall, with a tie going to the lowest pedal travel and then the lowest speed, or says that the tables share no position. It also gives the old and new span of an axis whose ends differ, even if they share none.
 - A report ends with the baseline's cells that the table lacks, each beside the table's response there, and then the response change from the baseline.
 - The probe also gives the baseline's response and the difference from it, or says that the baseline doesn't reach there.
@@ -51,7 +51,8 @@
 - The table and the baseline must have the same units, steps and ranges, and the baseline must be outside the folder.
 - Every save looks for the baseline in the folder again, before any question and whatever has had a `y`. If it's there, the save is refused and touches nothing, and the changes stay unsaved. That's so if the baseline's name leads into the folder, or if the file that was opened as the baseline is now its table.json or report.txt. A hard link to the baseline doesn't count, and nor does a baseline that has gone or is out of reach.
 - If the folder's name comes to lead to another folder during a save, that save either fails with nothing changed, or finishes in the folder where it began.
-- Apart from rule 16, a failure, a crash or a signal during a save can leave the folder without a report. Whenever a file operation fails a save and the folder then has no report, the message adds `report.txt is missing.` If there's room for the table but not its report, the table is saved alone. The editor says so when it next opens, and `s` writes it again.
+- Apart from rule 16, a failure, a crash or a signal during a save can leave the folder without a report. The editor says so when it next opens, and `s` writes it again. If there's room for the table but not its report, the table is saved alone.
+- If a save fails on a file and the folder then has no report, the message adds `report.txt is missing.`, even if there was none before.
 - If table.json has changed since this editor read it, saving asks before replacing it.
 - Saving also asks before replacing a report.txt that isn't the editor's own, which it is just when its first line is `Brake calibration report`. That line may end in LF or CR LF. An empty file, a folder, a pipe, a link that's broken or leads out of the folder, and a file that may not be read are all someone else's. None keeps the table from opening, and each counts as a report that's out of date. After `y`, a link is replaced and what it leads to is untouched. A folder with something in it is kept, and that save fails with nothing changed.
 - If the folder has the editor's own report.txt and no table.json, the editor opens on the baseline, and says that the report may be the last record of the table. Any save that finds the folder so asks before replacing report.txt, and gives that reason. A table.json that's a broken link counts as missing.

@@ -48,7 +48,7 @@ A report.txt is the editor's own just when its first line is `Brake calibration 
 
 A save is refused if the baseline has come to be inside the folder, as when the folder is a link that you've pointed at the baseline's. Your changes stay unsaved, and `s` works again once that's put right. Two limits remain:
 
-- **Looking for the baseline and replacing the files aren't one step.** Repointing the folder's link once during a save is safe. Pointing it at the baseline's folder and back within one save may not be, and nor is moving the baseline itself into the folder at that moment.
+- **Looking for the baseline and replacing the files aren't one step.** Repointing the folder's link once during a save is safe. Pointing it at the baseline's folder and back within one save may not be, and nor may moving the baseline itself into the folder at that moment.
 - If the baseline is moved, or the name that you gave for it is repointed too, the editor knows it only by the file that it opened. It can't if that file has since been changed or copied to another disk, or has a second hard link.
 
 If table.json is write-protected, or there's no room to write it, both files stay as they were. A later failure can leave the folder without a report, and the message then adds `report.txt is missing.` A crash or a signal during a save can do that too, and the next start says so.
@@ -117,7 +117,7 @@ These proofs don't say what text is written for a table or its report, what goes
 - That the screen's numbers can be read whole at 80 by 24, with generated ranges and steps of up to 100.
 - Saving, with simulated crashes, power cuts and failing disks, and that two editors take turns and ask before one replaces the other's table.
 - That a table that's write-protected or doesn't fit leaves both files as they were, and that a failed save says so just if the report is missing.
-- That a release is untouched if the folder's name comes to lead to it, before any one file operation of a save.
+- That a release is untouched, and isn't asked about, if the folder's name comes to lead to it at any step of a save.
 - That a table opens whatever its report.txt is.
 - Noticing a stale report or one whose table has gone, and keeping unsaved changes after an interruption, even on a frozen terminal.
 

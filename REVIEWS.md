@@ -1,4 +1,5 @@
 # Reviews
+Both bugs below have since been fixed, and so have three of the gaps: the advice on rescued work, the report that a write-protected release lost, and the report whose table.json has gone.
 
 ## 2027-01-08, of ed71235
 Two bugs, both about the folder. None was found in the table's values, its flags or the report's numbers.
