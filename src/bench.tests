@@ -33,3 +33,6 @@ pub fn Bench.press(edit self, keys: Str) -> Text {
   @session.send_keys(keys, uses_alt: false)
   @render().text()
 }
+
+// What a reader takes from the screen, wherever its lines break.
+pub fn prose(screen: Str) -> Text { screen.words().map(word => "{word}").join(" ") }

@@ -1,39 +1,14 @@
 // These tests run the real main on a simulated machine.
-import file_details
 import io
 import json
 import system { FakeDisk, FakeLog }
-import extra/tui
-import server/scenarios {
-  CommandResult, HostProcess, becomes_true, main_host, read_file, run_command, start_command,
-  write_file,
-}
+import server/scenarios { CommandResult, main_host, read_file, run_command, write_file }
 import ./app { SaveRequest }
 import ./bench { down, end, escape, home, left, page_up, right }
 import ./scale { Stored }
-
-const example: [u8] = embed "../examples/baseline.json"
-
-fn with_example(scene: fn()) {
-  scenarios.run(main, autostart: false, files: [("base.json", example)], scene)
-}
-
-fn screen(editor: HostProcess) -> Text {
-  var pane = tui.Pane.new(80, 24, 0)
-  _ = pane.push(editor.terminal_output().bytes)
-  pane.frame(0).text()
-}
-
-// Types the keys, and waits for the screen to show the text.
-fn press(editor: HostProcess, keys: Str, expected: Str) {
-  editor.type_text(keys)
-  expect becomes_true(5s, () => screen(editor).contains(expected))
-}
-
-fn start_editor() -> HostProcess {
-  editor = start_command("base.json work", has_terminal: true)
-  press(editor, "", "160.00 3200")
-  editor
+import ./scenes/scene {
+  contents_of, example, expect_all, finish, first_cell, has_no_warning, host_files_in, link, press,
+  save, save_reviewed, says, screen, set_mode, start_editor, to_20_mm, with_example,
 }
 
 test "it shows the table until q is pressed" with scenarios {
@@ -79,9 +54,6 @@ test "it says why it can't start" with scenarios {
     expect without_terminal.stderr.contains("can't use the terminal")
   })
 }
-
-// The stored integer at no pedal and no speed, in a saved table.
-fn first_cell(file: Str) -> Int? { table_file.decode(try read_file(file)).map.cells[0][0] }
 
 test "s saves the table and the report, and the next run carries on" with scenarios {
   with_example(() => {
@@ -192,20 +164,6 @@ test "changes that can't be kept are printed" with scenarios {
   })
 }
 
-fn contents_of(file: Str) -> Text { read_file(file) else panic("{file} is missing") }
-
-// Types the keys, and then quits, which mustn't need a question.
-fn finish(editor: HostProcess, keys: Str = "") {
-  editor.type_text("{keys}q")
-  expect editor.wait_for_exit(5s) == 0
-}
-
-// Reviews the example and saves it, and returns what's in table.json.
-fn save_reviewed() -> Text {
-  finish(start_editor(), "rs")
-  contents_of("work/table.json")
-}
-
 test "a cell that's changed by hand needs a new review" with scenarios {
   with_example(() => {
     write_file("work/table.json", save_reviewed().replace("[3000,", "[2200,"))
@@ -223,9 +181,6 @@ test "a cell that's changed by hand needs a new review" with scenarios {
     expect reopened.contains("REVIEWED") and has_no_warning(reopened)
   })
 }
-
-// A warning would take the place of the keys.
-fn has_no_warning(shown: Str) -> Bool { shown.contains("q quit") }
 
 test "a changed point or limit, or a lost seal, needs a new review too" with scenarios {
   with_example(() => {
@@ -273,12 +228,14 @@ test "the baseline's mark needs its seal too" with scenarios {
   with_example(() => {
     reviewed = save_reviewed()
     write_file("base.json", reviewed)
-    press(start_command("base.json empty", has_terminal: true), "", "REVIEWED")
+    expect screen(start_editor("base.json empty")).contains("REVIEWED")
 
     edited = reviewed.replace("0.05", "0.1")
     write_file("base.json", edited)
-    editor = start_command("base.json empty", has_terminal: true)
-    press(editor, "", "The baseline's review mark was dropped: its seal doesn't match its values.")
+    editor = start_editor(
+      "base.json empty",
+      showing: "The baseline's review mark was dropped: its seal doesn't match its values.",
+    )
     expect screen(editor).contains("not reviewed") and not screen(editor).contains("table.json")
     finish(editor, "s")
     expect contents_of("empty/report.txt")
@@ -395,8 +352,7 @@ test "all that's said on opening can be read at 80 by 24, however full the scree
     name = "unsaved-{"9".repeat(each(1, 20, 242))}.json"  // A name can have 255 bytes.
     for file in [name, "unsaved-1.json"] { write_file("work/{file}", "") }
 
-    editor = start_command("base.json work", has_terminal: true)
-    press(editor, "", "not reviewed")
+    editor = start_editor(showing: "not reviewed")
     shown = screen(editor).words().list().join("")
     for sentence in [
       "30 pedal points, room for 29; 30 speed points, room for 29",
@@ -411,16 +367,6 @@ test "all that's said on opening can be read at 80 by 24, however full the scree
   })
 }
 
-fn expect_all(text: Str, pieces: [Str]) {
-  for piece in pieces { expect text.contains(piece) }
-}
-
-// Presses s, and returns the table and the report.
-fn save(editor: HostProcess) -> (Calibration, Text) {
-  press(editor, "s", "Saved table.json")
-  (table_file.decode(contents_of("work/table.json")).map, contents_of("work/report.txt"))
-}
-
 // One column of a report's removed cells, from top to bottom.
 fn removed_column(report: Str, column: Size) -> Text {
   section = report.cut_text("Cells removed: ").1 else panic("it lists no removed cells")
@@ -428,7 +374,6 @@ fn removed_column(report: Str, column: Size) -> Text {
   rows.map(row => "{row.words().list()[column]}").join(" ")
 }
 
-const to_20_mm: Text = down.repeat(3)
 const no_rise = "Largest rise: none"
 const no_fall = "Largest fall: none"
 
@@ -608,8 +553,7 @@ const select_row: Text = " {end}"
 test "b puts back a block that was scaled in an earlier session" with scenarios {
   with_example(() => {
     finish(start_editor(), "a*1.05\rs")
-    editor = start_command("base.json work", has_terminal: true)
-    press(editor, "", "168.00 3360")
+    editor = start_editor(showing: "168.00 3360")
     press(editor, "{to_20_mm} {down}{right}b", "Put 4 cells back to the baseline.")
     expect screen(editor).contains("Block of 4 cells: 20.0 mm to 30.0 mm, 0.0 km/h to 30.0 km/h")
     expect save(editor).0.cells[3..5] == [[340, 380, 431, 462, 487], [680, 744, 830, 878, 914]]
@@ -695,17 +639,6 @@ test "a reversal that b makes is flagged, and prevents a review" with scenarios 
   })
 }
 
-// The name and the text of each file in a folder.
-fn files_in(folder: Path) -> List<(Text, Text)> {
-  main_host().run_function(() => {
-    io.list_names(folder).map(name => (name, io.read_text("{folder}/{name}")))
-  })
-}
-
-fn set_mode(file: Path, mode: u16) {
-  main_host().run_function(() => file_details.chmod(file, mode & 0o777))
-}
-
 fn limit_file_size(bytes: Int) {
   main_host().edit_disk(disk => { disk.max_file_size = bytes })
 }
@@ -713,11 +646,11 @@ fn limit_file_size(bytes: Int) {
 test "a save into a write-protected release changes neither file" with scenarios {
   with_example(() => {
     _ = save_reviewed()
-    release = files_in("work")
+    release = host_files_in("work")
     for name in ["table.json", "report.txt"] { set_mode("work/{name}", 0o444) }
     editor = start_editor()
     press(editor, ">s", "Not saved: ")
-    expect files_in("work") == release and not screen(editor).contains("report.txt is missing")
+    expect host_files_in("work") == release and not screen(editor).contains("report.txt is missing")
 
     shown = screen(start_editor())
     expect shown.contains("REVIEWED") and has_no_warning(shown)
@@ -727,11 +660,11 @@ test "a save into a write-protected release changes neither file" with scenarios
 test "a save with no room for the table changes neither file" with scenarios {
   with_example(() => {
     _ = save_reviewed()
-    release = files_in("work")
+    release = host_files_in("work")
     editor = start_editor()
     limit_file_size(100)
     press(editor, ">s", "Not saved: ")
-    expect files_in("work") == release and not screen(editor).contains("report.txt is missing")
+    expect host_files_in("work") == release and not screen(editor).contains("report.txt is missing")
   })
 }
 
@@ -746,7 +679,7 @@ test "a save with room for only the table says that the report is missing" with 
       press(editor, keys, "40 cells by")
       press(editor, "s", "Not saved: ")
       expect_all(screen(editor), ["report.txt is missing.", "unsaved"])
-      expect files_in("work").map(((name, _)) => name) == ["table.json"]
+      expect host_files_in("work").map(((name, _)) => name) == ["table.json"]
     }
 
     limit_file_size(100_000)
@@ -782,7 +715,7 @@ const baseline_refusal =
 fn with_release(scene: fn()) {
   with_example(() => {
     _ = save_reviewed()
-    for (name, text) in files_in("work") {
+    for (name, text) in host_files_in("work") {
       for folder in ["released", "trial"] { write_file("{folder}/{name}", text) }
     }
 
@@ -790,63 +723,44 @@ fn with_release(scene: fn()) {
   })
 }
 
-// Makes `name` a link to `target`, in place of whatever had that name.
-fn link(name: Path, target: Path) {
-  main_host().run_function(() => {
-    io.remove(name)
-    file_details.make_symlink(target, name)
-  })
-}
-
-fn start_on_current() -> HostProcess {
-  editor = start_command("released/table.json current", has_terminal: true)
-  press(editor, "", "160.00 3200")
-  editor
-}
-
 test "a save is refused while the folder's link leads to the baseline" with scenarios {
   with_release(() => {
-    release = files_in("released")
+    release = host_files_in("released")
     link("current", "trial")
-    editor = start_on_current()
+    editor = start_editor("released/table.json current")
     press(editor, ">", "(#1)")
     link("current", "released")
     press(editor, "s", baseline_refusal)
-    expect files_in("released") == release and files_in("trial") == release
+    expect host_files_in("released") == release and host_files_in("trial") == release
     expect screen(editor).contains("unsaved")
 
     link("current", "trial")
     press(editor, "s", "Saved table.json")
-    expect first_cell("trial/table.json") == 1 and files_in("released") == release
+    expect first_cell("trial/table.json") == 1 and host_files_in("released") == release
   })
 }
 
 test "no yes lets a save replace the baseline" with scenarios {
   with_release(() => {
-    release = files_in("released")
+    release = host_files_in("released")
     write_file("trial/report.txt", "Bench notes")
     link("current", "trial")
-    editor = start_on_current()
+    editor = start_editor("released/table.json current")
     press(editor, ">s", "Replace report.txt?")
     link("current", "released")
     press(editor, "y", baseline_refusal)
-    expect files_in("released") == release and read_file("trial/report.txt") == "Bench notes"
+    expect host_files_in("released") == release and read_file("trial/report.txt") == "Bench notes"
   })
 }
 
 test "a save doesn't offer to replace the baseline" with scenarios {
   with_release(() => {
-    release = files_in("released")
-    editor = start_on_current()
+    release = host_files_in("released")
+    editor = start_editor("released/table.json current")
     link("current", "released")
     press(editor, ">s", baseline_refusal)
-    expect files_in("released") == release and not screen(editor).contains("Replace")
+    expect host_files_in("released") == release and not screen(editor).contains("Replace")
   })
-}
-
-// Says whether the screen has this text, wherever its lines are wrapped.
-fn says(editor: HostProcess, text: Str) -> Bool {
-  screen(editor).words().list().join(" ").contains(text)
 }
 
 const plain_advice = "To carry on from it, quit and rename it to table.json."
@@ -864,12 +778,11 @@ test "the advice on rescued work doesn't cost a table that was saved since" with
     expect says(editor, "unsaved-1.json") and says(editor, plain_advice)
     finish(editor, "a*1.05\rs")
 
-    saved = files_in("work")
-    again = start_command("base.json work", has_terminal: true)
-    press(again, "", "157.50 3150")
+    saved = host_files_in("work")
+    again = start_editor(showing: "157.50 3150")
     expect says(again, "The folder has 1 file of rescued work: unsaved-1.json.")
     expect says(again, careful_advice) and not says(again, plain_advice)
-    expect files_in("work") == saved
+    expect host_files_in("work") == saved
   })
 }
 
@@ -879,14 +792,14 @@ test "a report whose table has gone is only replaced after a yes" with scenarios
   with_example(() => {
     finish(start_editor(), "a*1.05\rs")
     scenarios.remove_file("work/table.json")
-    left_over = files_in("work")
+    left_over = host_files_in("work")
     editor = start_editor()
     expect screen(editor).contains(last_record)
 
     press(editor, "s", "Replace report.txt?")
     expect_all(screen(editor), ["table.json is missing, and", "the last record of it."])
     press(editor, each("n", escape), "q quit")
-    expect files_in("work") == left_over
+    expect host_files_in("work") == left_over
     expect contents_of("work/report.txt").contains("Cells that differ: 35\n")
 
     press(editor, "s", "Replace report.txt?")

@@ -1,5 +1,5 @@
 import ./axis { Axis, JumpLimit }
-import ./bench { Bench, down, end, escape, home, left, page_down, right, shift_down, up }
+import ./bench { Bench, down, end, escape, home, left, page_down, prose, right, shift_down, up }
 import ./calibration { Calibration }
 import ./report
 import ./respacing
@@ -378,9 +378,6 @@ fn finely_stepped() -> Calibration {
     [[0, 0], [153600, 163840]],
   )
 }
-
-// What a reader takes from the screen, wherever its lines break.
-fn prose(screen: Str) -> Text { screen.words().map(word => "{word}").join(" ") }
 
 test "the probe's answer isn't cut off when the steps are fine" {
   var bench = Bench.new(finely_stepped())

@@ -2,35 +2,14 @@ import codec
 import file_details
 import sha256
 import sim
-import system { FakeDisk, FakeLog }
+import system { FakeLog }
 import tasks
-import ./block { Block }
-import ./edits
+import ./fake_folder {
+  disk_with_baseline, files_in, raised, reopen, save_new_session, save_session,
+}
 import ./samples
 
-fn disk_with_baseline() -> FakeDisk {
-  var disk = FakeDisk.new()
-  disk.files["base.json"] = table_file.encode(samples.small()).into_bytes()
-  disk
-}
-
 with Fs, Disk, FileInfo, FileControl = disk_with_baseline(), Log = FakeLog.new()
-
-fn reopen() -> Opened { open("base.json", "work") }
-
-// The baseline, with its last cell raised.
-fn raised(steps: Int) -> Calibration {
-  edits.apply(samples.small(), Block { top: 3, left: 2, bottom: 3, right: 2 }, :add(steps))
-}
-
-fn Opened.save(edit self, map: Calibration, agreed: [SavedFile] = []) {
-  @workspace.save(@baseline, map, agreed)
-}
-
-fn save_new_session(map: Calibration) {
-  var session = reopen()
-  session.save(map)
-}
 
 test "a later session carries on, and its report covers the earlier one too" {
   expect reopen().map == samples.small() and not io.exists("work")
@@ -184,13 +163,13 @@ test "work is still rescued if the next name would be too long" {
 
 test "someone else's table is only replaced on request" {
   var session = reopen()
-  session.save(raised(1))
-  session.save(raised(2))
+  save_session(edit session, raised(1))
+  save_session(edit session, raised(2))
   save_new_session(raised(3))
-  expect session.save(raised(4)) fails NeedsConsent { loss: :changed_table }
+  expect save_session(edit session, raised(4)) fails NeedsConsent { loss: :changed_table }
   expect reopen().map == raised(3) and not reopen().is_report_stale
 
-  session.save(raised(4), agreed: [:table_json])
+  save_session(edit session, raised(4), agreed: [:table_json])
   expect reopen().map == raised(4)
 }
 
@@ -229,8 +208,8 @@ test "a report.txt that isn't text, or isn't a file, is someone else's" {
     else => file_details.make_symlink("gone.txt", "work/report.txt")
   }
 
-  expect session.save(raised(1)) fails NeedsConsent { loss: :foreign_report }
-  session.save(raised(1), agreed: [:report_txt])
+  expect save_session(edit session, raised(1)) fails NeedsConsent { loss: :foreign_report }
+  save_session(edit session, raised(1), agreed: [:report_txt])
   expect not reopen().is_report_stale
 }
 
@@ -269,15 +248,15 @@ test "whatever report.txt is, or leads to, the folder opens and a save asks abou
   var session = reopen()
   expect session.map == raised(if has_table { 1 } else { 0 })
   expect session.is_report_stale == has_table and not session.is_report_last_record
-  expect session.save(raised(2)) fails NeedsConsent { loss: :foreign_report }
-  session.save(raised(2), agreed: [:report_txt])
+  expect save_session(edit session, raised(2)) fails NeedsConsent { loss: :foreign_report }
+  save_session(edit session, raised(2), agreed: [:report_txt])
   expect reopen().map == raised(2) and not reopen().is_report_stale
   expect io.stat_no_follow("work/other") == other
 }
 
 test "nothing is touched until each file that's someone else's has been agreed to" {
   var session = reopen()
-  if each(true, false) { session.save(raised(1)) }
+  if each(true, false) { save_session(edit session, raised(1)) }
 
   var foreign = List<SavedFile>(), agreed = List<SavedFile>()
   for file in SavedFile.all {
@@ -292,10 +271,10 @@ test "nothing is touched until each file that's someone else's has been agreed t
   before = copy Fs.files
   if foreign.first_where(file => not agreed.has(file)) is some(unasked) {
     wanted: Loss = if unasked is :table_json { :changed_table } else { :foreign_report }
-    expect session.save(raised(2), agreed) fails NeedsConsent { loss: wanted }
+    expect save_session(edit session, raised(2), agreed) fails NeedsConsent { loss: wanted }
     expect Fs.files == before
   } else {
-    session.save(raised(2), agreed)
+    save_session(edit session, raised(2), agreed)
     expect reopen().map == raised(2) and not reopen().is_report_stale
   }
 }
@@ -313,7 +292,7 @@ test "a report whose table has gone lasts until there's a yes to replacing it" (
   events: List<Event>,
 ) {
   var session = reopen()
-  session.save(raised(1))
+  save_session(edit session, raised(1))
   for event in events {
     match event {
       :delete_table => io.remove("work/table.json")
@@ -324,14 +303,17 @@ test "a report whose table has gone lasts until there's a yes to replacing it" (
       :delete_report => io.remove("work/report.txt")
       :other_save => {
         var other = reopen()
-        other.save(raised(3), agreed: SavedFile.all)
+        save_session(edit other, raised(3), agreed: SavedFile.all)
       }
       :restart => session = reopen()
       :save(agreed) => {
         before = copy Fs.files
         is_last_record = io.stat("work/table.json") is none and io.exists("work/report.txt")
         var asked: SavedFile? = none
-        session.save(raised(2), agreed) catch NeedsConsent(needed) { asked = needed.loss.file }
+        save_session(edit session, raised(2), agreed) catch NeedsConsent(needed) {
+          asked = needed.loss.file
+        }
+
         expect (asked == :report_txt) == (is_last_record and not agreed.has(:report_txt))
         expect if asked is none { reopen().map == raised(2) } else { Fs.files == before }
       }
@@ -362,7 +344,7 @@ test "nor is a file that arrives while the new table is being written" {
 }
 
 fn is_saved(take session: Opened, map: Calibration) -> Bool {
-  session.save(map) catch NeedsConsent { loss: :changed_table } { return false }
+  save_session(edit session, map) catch NeedsConsent { loss: :changed_table } { return false }
   true
 }
 
@@ -408,7 +390,7 @@ test "a table that can't be written leaves every file as it was" (
     :free_space(bytes) => Fs.free_bytes = bytes
   }
 
-  expect session.save(raised(2), agreed: SavedFile.all) fails io.Error { .. }
+  expect save_session(edit session, raised(2), agreed: SavedFile.all) fails io.Error { .. }
   expect Fs.files == before
 }
 
@@ -457,15 +439,11 @@ fn switch_folders(switch: Switch) -> Path {
   "released"
 }
 
-fn files_in(folder: Path) -> List<(Text, Text)> {
-  io.list_names(folder).map(name => (name, io.read_text("{folder}/{name}")))
-}
-
 test "a release is untouched, however and whenever in a save the folder's name comes to lead to it" {
   switch = each(Switch.all)
   for (folder, steps) in [("released", 1), ("trial", each(1, 3))] {
     var first = open("base.json", "./{folder}")
-    first.save(raised(steps))
+    save_session(edit first, raised(steps))
   }
 
   release = files_in("released")
@@ -485,7 +463,7 @@ test "a release is untouched, however and whenever in a save the folder's name c
     1s,
     () => sim.process(() => {
       var editor = copy session
-      editor.save(raised(2), agreed) catch e {
+      save_session(edit editor, raised(2), agreed) catch e {
         return if e is NeedsConsent(_) { asked } else { 1 }
       }
 
@@ -513,7 +491,7 @@ test "a baseline that's moved into the folder is found, even if it has a new nam
   if is_linked_back { file_details.make_symlink(moved, "base.json") }
 
   before = copy Fs.files
-  expect session.save(raised(1), agreed: SavedFile.all) fails BaselineInside {}
+  expect save_session(edit session, raised(1), agreed: SavedFile.all) fails BaselineInside {}
   expect Fs.files == before
 }
 
@@ -536,6 +514,6 @@ test "work is still saved if the baseline has gone, or is out of reach" {
     }
   }
 
-  for steps in 1..=2 { session.save(raised(steps)) }
+  for steps in 1..=2 { save_session(edit session, raised(steps)) }
   expect reopen().map == raised(2)
 }
