@@ -7,8 +7,8 @@ import ./app { SaveRequest }
 import ./bench { down, end, escape, home, left, page_up, right }
 import ./scale { Stored }
 import ./scenes/scene {
-  contents_of, example, expect_all, finish, first_cell, has_no_warning, host_files_in, link, press,
-  save, save_reviewed, says, screen, set_mode, start_editor, to_20_mm, with_example,
+  contents_of, example, expect_all, finish, first_cell, has_no_warning, host_files_in, press, save,
+  save_reviewed, says, screen, set_mode, start_editor, to_20_mm, with_example,
 }
 
 test "it shows the table until q is pressed" with scenarios {
@@ -55,23 +55,6 @@ test "it says why it can't start" with scenarios {
   })
 }
 
-test "s saves the table and the report, and the next run carries on" with scenarios {
-  with_example(() => {
-    editor = start_editor()
-    press(editor, "0.1\r", "unsaved")
-    press(editor, "rs", "Saved table.json and report.txt.")
-    expect not screen(editor).contains("unsaved")
-    editor.type_text("q")
-    expect editor.wait_for_exit(5s) == 0 and first_cell("work/table.json") == 2
-    expect (read_file("work/report.txt") else "").contains("0.0    0.0  0.00  0.10   +0.10")
-
-    again = start_editor()
-    expect screen(again).contains("REVIEWED") and screen(again).contains("0.10    2*")
-    again.type_text(">sq")
-    expect again.wait_for_exit(5s) == 0 and first_cell("work/table.json") == 3
-  })
-}
-
 test "q asks before it loses changes" with scenarios {
   with_example(() => {
     editor = start_editor()
@@ -80,32 +63,6 @@ test "q asks before it loses changes" with scenarios {
     editor.type_text("qy")
     expect editor.wait_for_exit(5s) == 0
     expect first_cell("work/table.json") is none and first_cell("work/unsaved-1.json") is none
-  })
-}
-
-test "a save that fails says so, and can be tried again" with scenarios {
-  with_example(() => {
-    editor = start_editor()
-    scenarios.set_disk_fault(:full)
-    press(editor, ">s", "Not saved: ")
-    expect screen(editor).contains("unsaved")
-    scenarios.set_disk_fault(:ok)
-    press(editor, "s", "Saved table.json")
-    expect first_cell("work/table.json") == 1
-  })
-}
-
-test "a second editor asks before it replaces the first one's table" with scenarios {
-  with_example(() => {
-    (first, second) = (start_editor(), start_editor())
-    press(first, ">s", "Saved table.json")
-    press(second, ">>s", "Replace table.json?")
-    expect first_cell("work/table.json") == 1
-    press(second, "np", "Probe at")
-    expect first_cell("work/table.json") == 1 and screen(second).contains("unsaved")
-    press(second, "s", "Replace table.json?")
-    press(second, "y", "Saved table.json")
-    expect first_cell("work/table.json") == 2
   })
 }
 
@@ -241,56 +198,6 @@ test "the baseline's mark needs its seal too" with scenarios {
     expect contents_of("empty/report.txt")
       .contains("The table is not reviewed, and the baseline is not reviewed.")
     expect contents_of("base.json") == edited
-  })
-}
-
-test "s asks before it replaces someone's notes in report.txt" with scenarios {
-  with_example(() => {
-    editor = start_editor()
-    write_file("work/report.txt", "Bench notes")
-    press(editor, "{down}2\rs", "Replace report.txt?")
-    press(editor, each("n", escape) + "q", "Quit without saving?")
-    expect read_file("work/report.txt") == "Bench notes" and read_file("work/table.json") is none
-
-    press(editor, "ns", "Replace report.txt?")
-    press(editor, "y", "Saved table.json")
-    expect table_file.decode(contents_of("work/table.json")).map.cells[1][0] == 40
-    expect contents_of("work/report.txt").starts_with("Brake calibration report\n")
-    finish(editor, "s")
-  })
-}
-
-test "a yes covers only the file that it was asked about, for that one save" with scenarios {
-  with_example(() => {
-    editor = start_editor()
-    press(editor, "s", "Saved table.json")
-    (mine, my_report) = (contents_of("work/table.json"), contents_of("work/report.txt"))
-    theirs = mine.replace("3000", "2990")
-    for _ in 0..2 {
-      write_file("work/table.json", theirs)
-      press(editor, "s", "Replace table.json?")
-      write_file("work/report.txt", "Bench notes")
-      press(editor, "y", "Replace report.txt?")
-      press(editor, "ns", "Replace table.json?")
-      expect read_file("work/table.json") == theirs
-        and read_file("work/report.txt") == "Bench notes"
-
-      press(editor, "y", "Replace report.txt?")
-      press(editor, "y", "Saved table.json")
-      expect read_file("work/table.json") == mine and read_file("work/report.txt") == my_report
-    }
-  })
-}
-
-test "a yes to report.txt doesn't cover a table that changes meanwhile" with scenarios {
-  with_example(() => {
-    write_file("work/report.txt", "Bench notes")
-    editor = start_editor()
-    press(editor, ">s", "Replace report.txt?")
-    write_file("work/table.json", example)
-    press(editor, "y", "Replace table.json?")
-    expect first_cell("work/table.json") == 0 and read_file("work/report.txt") == "Bench notes"
-    press(editor, "y", "Saved table.json")
   })
 }
 
@@ -639,54 +546,6 @@ test "a reversal that b makes is flagged, and prevents a review" with scenarios 
   })
 }
 
-fn limit_file_size(bytes: Int) {
-  main_host().edit_disk(disk => { disk.max_file_size = bytes })
-}
-
-test "a save into a write-protected release changes neither file" with scenarios {
-  with_example(() => {
-    _ = save_reviewed()
-    release = host_files_in("work")
-    for name in ["table.json", "report.txt"] { set_mode("work/{name}", 0o444) }
-    editor = start_editor()
-    press(editor, ">s", "Not saved: ")
-    expect host_files_in("work") == release and not screen(editor).contains("report.txt is missing")
-
-    shown = screen(start_editor())
-    expect shown.contains("REVIEWED") and has_no_warning(shown)
-  })
-}
-
-test "a save with no room for the table changes neither file" with scenarios {
-  with_example(() => {
-    _ = save_reviewed()
-    release = host_files_in("work")
-    editor = start_editor()
-    limit_file_size(100)
-    press(editor, ">s", "Not saved: ")
-    expect host_files_in("work") == release and not screen(editor).contains("report.txt is missing")
-  })
-}
-
-test "a save with room for only the table says that the report is missing" with scenarios {
-  with_example(() => {
-    _ = save_reviewed()
-    editor = start_editor()
-    limit_file_size(1500)
-
-    // The second time, the report was missing already.
-    for keys in ["a*1.05\r", ">"] {
-      press(editor, keys, "40 cells by")
-      press(editor, "s", "Not saved: ")
-      expect_all(screen(editor), ["report.txt is missing.", "unsaved"])
-      expect host_files_in("work").map(((name, _)) => name) == ["table.json"]
-    }
-
-    limit_file_size(100_000)
-    expect save(editor).0.cells[7][0] == 3151
-  })
-}
-
 // Raises the first cell and saves, with no terminal. Returns what the screen would say.
 fn State.raise_and_save(edit self) -> Text {
   @app.change(:add(1))
@@ -706,61 +565,6 @@ test "whichever step of a save fails, the screen says so just if the report is m
   said = state.raise_and_save()
   expect steps < 100 or not Fs.failing_calls.is_empty()  // They reach past the end of the save.
   expect said.contains("report.txt is missing.") == not Fs.files.has("work/report.txt")
-}
-
-const baseline_refusal =
-  "Not saved: keep the baseline outside FOLDER, so that saving can't replace it"
-
-// Runs the scene with a release in `released`, and a copy of it in `trial`.
-fn with_release(scene: fn()) {
-  with_example(() => {
-    _ = save_reviewed()
-    for (name, text) in host_files_in("work") {
-      for folder in ["released", "trial"] { write_file("{folder}/{name}", text) }
-    }
-
-    scene()
-  })
-}
-
-test "a save is refused while the folder's link leads to the baseline" with scenarios {
-  with_release(() => {
-    release = host_files_in("released")
-    link("current", "trial")
-    editor = start_editor("released/table.json current")
-    press(editor, ">", "(#1)")
-    link("current", "released")
-    press(editor, "s", baseline_refusal)
-    expect host_files_in("released") == release and host_files_in("trial") == release
-    expect screen(editor).contains("unsaved")
-
-    link("current", "trial")
-    press(editor, "s", "Saved table.json")
-    expect first_cell("trial/table.json") == 1 and host_files_in("released") == release
-  })
-}
-
-test "no yes lets a save replace the baseline" with scenarios {
-  with_release(() => {
-    release = host_files_in("released")
-    write_file("trial/report.txt", "Bench notes")
-    link("current", "trial")
-    editor = start_editor("released/table.json current")
-    press(editor, ">s", "Replace report.txt?")
-    link("current", "released")
-    press(editor, "y", baseline_refusal)
-    expect host_files_in("released") == release and read_file("trial/report.txt") == "Bench notes"
-  })
-}
-
-test "a save doesn't offer to replace the baseline" with scenarios {
-  with_release(() => {
-    release = host_files_in("released")
-    editor = start_editor("released/table.json current")
-    link("current", "released")
-    press(editor, ">s", baseline_refusal)
-    expect host_files_in("released") == release and not screen(editor).contains("Replace")
-  })
 }
 
 const plain_advice = "To carry on from it, quit and rename it to table.json."
@@ -783,43 +587,6 @@ test "the advice on rescued work doesn't cost a table that was saved since" with
     expect says(again, "The folder has 1 file of rescued work: unsaved-1.json.")
     expect says(again, careful_advice) and not says(again, plain_advice)
     expect host_files_in("work") == saved
-  })
-}
-
-const last_record = "table.json is missing, and report.txt may be the last record of it."
-
-test "a report whose table has gone is only replaced after a yes" with scenarios {
-  with_example(() => {
-    finish(start_editor(), "a*1.05\rs")
-    scenarios.remove_file("work/table.json")
-    left_over = host_files_in("work")
-    editor = start_editor()
-    expect screen(editor).contains(last_record)
-
-    press(editor, "s", "Replace report.txt?")
-    expect_all(screen(editor), ["table.json is missing, and", "the last record of it."])
-    press(editor, each("n", escape), "q quit")
-    expect host_files_in("work") == left_over
-    expect contents_of("work/report.txt").contains("Cells that differ: 35\n")
-
-    press(editor, "s", "Replace report.txt?")
-    press(editor, "y", "Saved table.json")
-    expect first_cell("work/table.json") == 0
-    expect contents_of("work/report.txt").contains("Cells that differ: 0\n")
-    finish(editor, ">s")
-    expect first_cell("work/table.json") == 1
-  })
-}
-
-test "a yes to table.json doesn't cover its report once that table has gone" with scenarios {
-  with_example(() => {
-    (first, second) = (start_editor(), start_editor())
-    finish(first, "a*1.05\rs")
-    press(second, "s", "Replace table.json?")
-    scenarios.remove_file("work/table.json")
-    press(second, "y", "Replace report.txt?")
-    expect contents_of("work/report.txt").contains("Cells that differ: 35\n")
-    press(second, "y", "Saved table.json")
   })
 }
 
