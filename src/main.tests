@@ -2,13 +2,13 @@
 import io
 import json
 import system { FakeDisk, FakeLog }
-import server/scenarios { CommandResult, main_host, read_file, run_command, write_file }
+import server/scenarios { CommandResult, read_file, run_command, write_file }
 import ./app { SaveRequest }
 import ./bench { down, end, escape, home, left, page_up, right }
 import ./scale { Stored }
 import ./scenes/scene {
-  contents_of, example, expect_all, finish, first_cell, has_no_warning, host_files_in, press, save,
-  save_reviewed, says, screen, set_mode, start_editor, to_20_mm, with_example,
+  contents_of, example, expect_all, finish, first_cell, has_no_warning, press, save, save_reviewed,
+  screen, start_editor, to_20_mm, with_example,
 }
 
 test "it shows the table until q is pressed" with scenarios {
@@ -63,61 +63,6 @@ test "q asks before it loses changes" with scenarios {
     editor.type_text("qy")
     expect editor.wait_for_exit(5s) == 0
     expect first_cell("work/table.json") is none and first_cell("work/unsaved-1.json") is none
-  })
-}
-
-test "Ctrl-C and signals keep unsaved changes, each in a new file" with scenarios {
-  with_example(() => {
-    first = start_editor()
-    first.type_text(">\x03")
-    expect first.wait_for_exit(5s) == 130
-
-    second = start_editor()
-    press(second, ">>", "(#2)")
-    second.signal(each(:term, :hup))
-    expect second.wait_for_exit(10s) is not none
-    expect first_cell("work/unsaved-1.json") == 1 and first_cell("work/unsaved-2.json") == 2
-    expect first_cell("work/table.json") is none
-  })
-}
-
-test "a lost terminal keeps unsaved changes" with scenarios {
-  with_example(() => {
-    editor = start_editor()
-    press(editor, ">", "(#1)")
-    editor.close_input()
-    expect editor.wait_for_exit(10s) == 130
-    expect first_cell("work/unsaved-1.json") == 1
-  })
-}
-
-test "a table whose report is missing opens with a warning" with scenarios {
-  with_example(() => {
-    write_file("work/table.json", example)
-    editor = start_editor()
-    expect screen(editor).contains("report.txt is missing or out of date")
-    press(editor, "q", "Quit without saving?")
-    press(editor, "ns", "Saved table.json")
-    expect read_file("work/report.txt") is not none
-  })
-}
-
-test "undoing past a save is an unsaved change too" with scenarios {
-  with_example(() => {
-    editor = start_editor()
-    editor.type_text(">su\x03")
-    expect editor.wait_for_exit(5s) == 130
-    expect first_cell("work/table.json") == 1 and first_cell("work/unsaved-1.json") == 0
-  })
-}
-
-test "changes that can't be kept are printed" with scenarios {
-  with_example(() => {
-    editor = start_editor()
-    scenarios.set_disk_fault(:full)
-    editor.type_text(">\x03")
-    expect editor.wait_for_exit(5s) == 130 and editor.terminal_output().contains("[   1,    0,")
-    expect screen(editor).contains("[3000, 3080,")  // It didn't vanish with the editor's screen.
   })
 }
 
@@ -198,79 +143,6 @@ test "the baseline's mark needs its seal too" with scenarios {
     expect contents_of("empty/report.txt")
       .contains("The table is not reviewed, and the baseline is not reviewed.")
     expect contents_of("base.json") == edited
-  })
-}
-
-test "rescued work is mentioned at each start, until it's renamed" with scenarios {
-  with_example(() => {
-    lost = start_editor()
-    press(lost, "{down}2\r", "(#40)")
-    lost.signal(:hup)
-    expect lost.wait_for_exit(10s) == 129
-    rescued = contents_of("work/unsaved-1.json")
-
-    // The second time, there's a table.json too.
-    for advice in [plain_advice, careful_advice] {
-      editor = start_editor()
-      expect screen(editor).contains("1.50   30")
-      expect screen(editor).contains("The folder has 1 file of rescued work: unsaved-1.json.")
-      expect says(editor, advice)
-      finish(editor, "s")
-      expect read_file("work/unsaved-1.json") == rescued
-    }
-
-    write_file("work/table.json", rescued)
-    scenarios.remove_file("work/unsaved-1.json")
-    shown = screen(start_editor())
-    expect shown.contains("2.00   40*") and not shown.contains("rescued")
-  })
-}
-
-test "a dropped mark, a missing report and rescued work are all told of at once" with scenarios {
-  with_example(() => {
-    edited = save_reviewed().replace("[3000,", "[2200,")
-    write_file("work/table.json", edited)
-    scenarios.remove_file("work/report.txt")
-    for number in ["2", "10", "old"] { write_file("work/unsaved-{number}.json", example) }
-
-    shown = screen(start_editor())
-    expect shown.contains("table.json's review mark was dropped")
-    expect shown.contains("report.txt is missing")
-    expect shown.contains("2 files of rescued work. The highest is unsaved-10.json.")
-    expect read_file("work/table.json") == edited and read_file("work/report.txt") is none
-  })
-}
-
-// It's taller than the screen and beyond its room, and its flags and the line about its first cell
-// all wrap.
-fn crowded_table(first: Int) -> Text {
-  scale = `{"unit": "km/h", "step": 99.0009765625, "min": 0, "max": 4000000000}`
-  points = List.filled_by(30, at => 3_000_000_000 + at)
-  axis = "\{\"scale\": {scale}, \"points\": {points}, \"jump_limit\": \{\"rise\": 0, \"run\": 1}, \"max_points\": 29}"
-  cells = List.filled_by(30, row => List.filled(30, first - row))
-  "\{\"pedal\": {axis}, \"speed\": {axis}, \"pressure\": {scale}, \"cells\": {cells}, \"reviewed\": true}"
-}
-
-test "all that's said on opening can be read at 80 by 24, however full the screen is"
-    with scenarios {
-  with_example(() => {
-    write_file("base.json", crowded_table(4_000_000_000))
-    write_file("work/table.json", crowded_table(3_000_000_000))
-    name = "unsaved-{"9".repeat(each(1, 20, 242))}.json"  // A name can have 255 bytes.
-    for file in [name, "unsaved-1.json"] { write_file("work/{file}", "") }
-
-    editor = start_editor(showing: "not reviewed")
-    shown = screen(editor).words().list().join("")
-    for sentence in [
-      "30 pedal points, room for 29; 30 speed points, room for 29",
-      "The baseline's review mark was dropped: its seal is missing.",
-      "table.json's review mark was dropped: its seal is missing.",
-      "report.txt is missing or out of date. Press s to write it.",
-      "The folder has 2 files of rescued work. The highest is {name}.",
-      careful_advice,
-    ] {
-      expect shown.contains(sentence.replace(" ", ""))
-    }
   })
 }
 
@@ -427,26 +299,6 @@ test "a table with no max_points is saved and sealed as it always was" with scen
   })
 }
 
-test "a report without its last two sections is out of date" with scenarios {
-  with_example(() => {
-    _ = save_reviewed()
-    write_file("work/report.txt", contents_of("work/report.txt").cut_text("\nCells removed").0)
-    expect_all(screen(start_editor()), ["REVIEWED", "report.txt is missing or out of date"])
-  })
-}
-
-test "the opening screen names the newest rescue, though a lower number is free" with scenarios {
-  with_example(() => {
-    write_file("work/unsaved-2.json", example)
-    editor = start_editor()
-    press(editor, "x", "Removed the pedal point")
-    editor.signal(:hup)
-    expect editor.wait_for_exit(10s) == 129
-    expect table_file.decode(contents_of("work/unsaved-3.json")).map.cells.size == 7
-    expect screen(start_editor()).contains("2 files of rescued work. The highest is unsaved-3.json")
-  })
-}
-
 fn with_reviewed_baseline(scene: fn()) {
   with_example(() => {
     write_file("base.json", save_reviewed())
@@ -565,56 +417,4 @@ test "whichever step of a save fails, the screen says so just if the report is m
   said = state.raise_and_save()
   expect steps < 100 or not Fs.failing_calls.is_empty()  // They reach past the end of the save.
   expect said.contains("report.txt is missing.") == not Fs.files.has("work/report.txt")
-}
-
-const plain_advice = "To carry on from it, quit and rename it to table.json."
-
-const careful_advice = "table.json may be newer. To carry on from the rescued work instead, quit,"
-  + " copy table.json somewhere safe, and rename the rescued file to table.json."
-
-test "the advice on rescued work doesn't cost a table that was saved since" with scenarios {
-  with_example(() => {
-    lost = start_editor()
-    lost.type_text(">\x03")
-    expect lost.wait_for_exit(5s) == 130
-
-    editor = start_editor()
-    expect says(editor, "unsaved-1.json") and says(editor, plain_advice)
-    finish(editor, "a*1.05\rs")
-
-    saved = host_files_in("work")
-    again = start_editor(showing: "157.50 3150")
-    expect says(again, "The folder has 1 file of rescued work: unsaved-1.json.")
-    expect says(again, careful_advice) and not says(again, plain_advice)
-    expect host_files_in("work") == saved
-  })
-}
-
-const stale_report = "report.txt is missing or out of date. Press s to write it."
-
-test "saved work opens and saves, though report.txt may not be read" with scenarios {
-  with_example(() => {
-    finish(start_editor(), ">s")
-    set_mode("work/report.txt", 0)
-    editor = start_editor()
-    expect_all(screen(editor), [stale_report, "0.05 bar (#1)"])
-    press(editor, ">s", "Replace report.txt?")
-    press(editor, "y", "Saved table.json")
-    expect first_cell("work/table.json") == 2 and has_no_warning(screen(start_editor()))
-  })
-}
-
-test "saved work opens though report.txt is a folder, and what's in that is kept" with scenarios {
-  with_example(() => {
-    finish(start_editor(), ">s")
-    scenarios.remove_file("work/report.txt")
-    write_file("work/report.txt/notes.txt", "Bench notes")
-    editor = start_editor()
-    expect_all(screen(editor), [stale_report, "0.05 bar (#1)"])
-    press(editor, ">s", "Replace report.txt?")
-    press(editor, "y", "Not saved: ")
-    expect read_file("work/report.txt/notes.txt") == "Bench notes"
-    expect first_cell("work/table.json") == 1
-    expect main_host().run_function(() => io.list_names("work")) == ["report.txt", "table.json"]
-  })
 }

@@ -12,6 +12,11 @@ import ../table_file
 pub const example: [u8] = embed "../../examples/baseline.json"
 pub const to_20_mm: Text = down.repeat(3)
 
+// What's said of rescued work if the folder has a table.json.
+pub const careful_advice =
+  "table.json may be newer. To carry on from the rescued work instead, quit,"
+    + " copy table.json somewhere safe, and rename the rescued file to table.json."
+
 pub fn with_example(scene: fn()) {
   scenarios.run(main.main, autostart: false, files: [("base.json", example)], scene)
 }
