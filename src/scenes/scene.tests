@@ -11,6 +11,8 @@ import ../table_file
 
 pub const example: [u8] = embed "../../examples/baseline.json"
 pub const to_20_mm: Text = down.repeat(3)
+pub const no_rise = "Largest rise: none"
+pub const no_fall = "Largest fall: none"
 
 // What's said of rescued work if the folder has a table.json.
 pub const careful_advice =
