@@ -4,7 +4,9 @@ import io
 import system { FakeDisk, FakeLog }
 import server/scenarios { CommandResult, read_file, run_command, write_file }
 import ./app { SaveRequest }
-import ./scenes/scene { example, first_cell, press, screen, start_editor, with_example }
+import ./scenes/scene {
+  example, finish, first_cell, host_files_in, press, screen, set_mode, start_editor, with_example,
+}
 
 test "it shows the table until q is pressed" with scenarios {
   with_example(() => {
@@ -58,6 +60,19 @@ test "it says why it can't start" with scenarios {
     without_terminal = run_command("base.json work")
     expect without_terminal.exit_code == 1
     expect without_terminal.stderr.contains("can't use the terminal")
+  })
+}
+
+test "a folder that can't be listed isn't opened" with scenarios {
+  with_example(() => {
+    finish(start_editor(), ">s")
+    saved = host_files_in("work")
+    set_mode("work", 0o300)
+    refused = run_command("base.json work")
+    expect refused.exit_code == 1 and refused.stderr.contains("access is denied")
+
+    set_mode("work", 0o700)
+    expect host_files_in("work") == saved
   })
 }
 

@@ -1,8 +1,26 @@
 // What a save writes, and what it leaves if it fails.
-import server/scenarios { main_host, read_file }
+import file_details
+import io
+import unix { Metadata }
+import server/scenarios { HostProcess, main_host, read_file }
 import ./scene {
-  expect_all, first_cell, has_no_warning, host_files_in, press, save, save_reviewed, screen,
-  set_mode, start_editor, with_example,
+  contents_of, expect_all, finish, first_cell, has_no_warning, host_files_in, link, press, save,
+  save_reviewed, screen, set_mode, start_editor, with_example,
+}
+
+// Raises the first cell and saves, which mustn't need a question.
+fn raise_and_save(editor: HostProcess) {
+  press(editor, ">", "Raised 1 cell")
+  press(editor, "s", "Saved table.json and report.txt.")
+}
+
+fn metadata_of(file: Path) -> Metadata {
+  found = main_host().run_function(() => file_details.metadata(file, follow: false))
+  found else panic("{file} is missing")
+}
+
+fn limit_file_size(bytes: Int) {
+  main_host().edit_disk(disk => { disk.max_file_size = bytes })
 }
 
 test "s saves the table and the report, and the next run carries on" with scenarios {
@@ -19,6 +37,57 @@ test "s saves the table and the report, and the next run carries on" with scenar
     expect screen(again).contains("REVIEWED") and screen(again).contains("0.10    2*")
     again.type_text(">sq")
     expect again.wait_for_exit(5s) == 0 and first_cell("work/table.json") == 3
+  })
+}
+
+test "a save makes its folder, and makes it again if it has been deleted" with scenarios {
+  with_example(() => {
+    editor = start_editor("base.json a/b/c")
+    raise_and_save(editor)
+    main_host().run_function(() => io.remove_tree("a"))
+    raise_and_save(editor)
+    expect first_cell("a/b/c/table.json") == 2 and read_file("a/b/c/report.txt") is not none
+  })
+}
+
+test "a save follows the folder's link to an empty folder, and leaves the old one" with scenarios {
+  with_example(() => {
+    for name in ["one", "two"] { main_host().run_function(() => io.make_folders("./{name}")) }
+    link("current", "one")
+    editor = start_editor("base.json current")
+    raise_and_save(editor)
+    earlier = host_files_in("one")
+
+    link("current", "two")
+    raise_and_save(editor)
+    expect first_cell("two/table.json") == 2
+    expect earlier.size == 2 and host_files_in("one") == earlier
+  })
+}
+
+test "a table.json that's a link is saved through, even to a rescued file" with scenarios {
+  with_example(() => {
+    lost = start_editor()
+    lost.type_text(">\x03")
+    expect lost.wait_for_exit(5s) == 130
+
+    link("work/table.json", "unsaved-1.json")
+    raise_and_save(start_editor())
+    expect metadata_of("work/table.json").kind is :link and first_cell("work/unsaved-1.json") == 2
+  })
+}
+
+test "a save keeps the table's permissions, and resets the report's" with scenarios {
+  with_example(() => {
+    finish(start_editor(), ">s")
+    usual_mode = metadata_of("work/report.txt").mode
+    set_mode("work/table.json", 0o600)
+    set_mode("work/report.txt", 0o444)
+
+    raise_and_save(start_editor())
+    expect metadata_of("work/table.json").mode == 0o600
+    expect metadata_of("work/report.txt").mode == usual_mode
+    expect contents_of("work/report.txt").contains("Largest rise: +0.10 bar (#2)")
   })
 }
 
@@ -46,10 +115,6 @@ test "a save into a write-protected release changes neither file" with scenarios
     shown = screen(start_editor())
     expect shown.contains("REVIEWED") and has_no_warning(shown)
   })
-}
-
-fn limit_file_size(bytes: Int) {
-  main_host().edit_disk(disk => { disk.max_file_size = bytes })
 }
 
 test "a save with no room for the table changes neither file" with scenarios {

@@ -1,8 +1,10 @@
 // What the opening screen says of a report that's out of date, alone and beside its other warnings.
+import codec
 import io
+import sha256
 import server/scenarios { main_host, read_file, write_file }
 import ./scene {
-  careful_advice, contents_of, example, expect_all, finish, first_cell, has_no_warning, press,
+  careful_advice, contents_of, example, expect_all, finish, first_cell, has_no_warning, press, save,
   save_reviewed, screen, set_mode, start_editor, with_example,
 }
 
@@ -51,6 +53,21 @@ test "saved work opens though report.txt is a folder, and what's in that is kept
     expect read_file("work/report.txt/notes.txt") == "Bench notes"
     expect first_cell("work/table.json") == 1
     expect main_host().run_function(() => io.list_names("work")) == ["report.txt", "table.json"]
+  })
+}
+
+test "a baseline that's changed while the editor is open is noticed at the next start"
+    with scenarios {
+  with_example(() => {
+    editor = start_editor()
+    write_file("base.json", example.replace("3000", "2990"))
+    finish(editor, "s")
+    digest = codec.hex(sha256.sha256(example))
+    expect_all(contents_of("work/report.txt"), ["Cells that differ: 0\n", "baseline  {digest}\n"])
+
+    (_, report) = save(start_editor(showing: stale_report))
+    expect report.contains("Cells that differ: 1\n")
+    expect report.contains("Largest rise: +0.50 bar (#10) at 80.0 mm, 0.0 km/h")
   })
 }
 
