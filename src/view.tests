@@ -161,6 +161,13 @@ test "i and I insert a point, and put the cursor on it" {
   expect screen_after("i100\ru").contains("0.0 mm, 0.0 km/h: 0.00 bar (#0)")
 }
 
+test "i and I name their own axis, in the prompt and afterwards" {
+  expect screen_after("i").contains("New pedal point (mm, or #integer):")
+  expect screen_after("I").contains("New speed point (km/h, or #integer):")
+  expect screen_after("i5\r").contains("Inserted a row at 5.0 mm (#50).")
+  expect screen_after("I5\r").contains("Inserted a column at 5.0 km/h (#10).")
+}
+
 test "a point that rounds onto another, or out of range, is refused" {
   expect screen_after("i10.04\r").contains("Refused: there's already a point at 10.0 mm")
   expect screen_after("I255.75\r").contains("Refused: stored value 512 is outside 0 to 511")

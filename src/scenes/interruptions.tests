@@ -1,10 +1,10 @@
 // Unsaved changes are rescued if the editor is interrupted, and the next start tells of them.
-import server/scenarios { read_file, write_file }
+import server/scenarios { HostProcess, read_file, write_file }
 import ../bench { down }
 import ../table_file
 import ./scene {
   careful_advice, contents_of, example, finish, first_cell, host_files_in, press, says, screen,
-  start_editor, with_example,
+  set_mode, start_editor, with_example,
 }
 
 test "Ctrl-C and signals keep unsaved changes, each in a new file" with scenarios {
@@ -38,6 +38,45 @@ test "undoing past a save is an unsaved change too" with scenarios {
     editor.type_text(">su\x03")
     expect editor.wait_for_exit(5s) == 130
     expect first_cell("work/table.json") == 1 and first_cell("work/unsaved-1.json") == 0
+  })
+}
+
+// The reasons that a table needs saving though nobody has edited it.
+type Setback = stale_report | save_that_asked | failed_save
+
+fn start_with(setback: Setback) -> HostProcess {
+  finish(start_editor(), "s")
+  match setback {
+    :stale_report => {
+      scenarios.remove_file("work/report.txt")
+      start_editor(showing: "out of date")
+    }
+    :save_that_asked => {
+      editor = start_editor()
+      write_file("work/report.txt", "Bench notes")
+      press(editor, "s", "Replace report.txt?")
+      press(editor, "n", "q quit")
+      editor
+    }
+    :failed_save => {
+      set_mode("work/table.json", 0o444)
+      editor = start_editor()
+      press(editor, "s", "Not saved: ")
+      editor
+    }
+  }
+}
+
+test "a table whose files can't be relied on is rescued just if it was ever edited" with scenarios {
+  with_example(() => {
+    editor = start_with(each(Setback.all))
+    keys = each("", ">u")
+    press(editor, "{keys}q", "Quit without saving?")
+    expect screen(editor).contains("unsaved")
+
+    editor.type_text("\x03")
+    expect editor.wait_for_exit(5s) == 130
+    expect (read_file("work/unsaved-1.json") is none) == keys.is_empty()
   })
 }
 
