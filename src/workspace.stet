@@ -185,6 +185,12 @@ fn find_report(path: Path) -> FoundReport {
   if report.is_own(start[..size]) { :own } else { :foreign }
 }
 
+// Says that this is report.txt, in the folder that the save opened.
+spec fn is_the_report(folder: io.Folder, name: Str) -> Bool {
+  name == "report.txt"
+    and any io.Folder.open_or_create(_) returned opened { identical(folder, opened) }
+}
+
 // `agreed` has the files that may be replaced whatever they hold.
 pub fn Workspace.save(edit self, baseline: Baseline, map: Calibration, agreed: [SavedFile]) {
   spec table_path = table_in(old @folder)
@@ -200,7 +206,9 @@ pub fn Workspace.save(edit self, baseline: Baseline, map: Calibration, agreed: [
     io.Folder.save_new,
   ]
   claim before io.Folder.open_or_create(path) { path.bytes == (old @folder).bytes }
-  claim before io.Folder.remove(_, name, _) { name == "report.txt" and io.Folder.lock returned _ }
+  claim before io.Folder.remove(folder, name, _) {
+    is_the_report(folder, name) and io.Folder.lock returned _
+  }
 
   // Whatever has been agreed to, the baseline is looked for first, and again before a file goes.
   claim before io.Folder.open_or_create(_) { last Workspace.holds_baseline returned false }
@@ -242,10 +250,10 @@ pub fn Workspace.save(edit self, baseline: Baseline, map: Calibration, agreed: [
   // about another table.
   claim before io.Folder.remove(_, _, _) { file_changes.save_by_writer never returned _ }
   claim file_changes.save_by_writer never returned _ or io.Folder.remove returned _
-  claim before io.Folder.save_new(_, name, data, _, _) {
+  claim before io.Folder.save_new(folder, name, data, _, _) {
     io.Folder.remove returned _
       and file_changes.save_by_writer returned _
-      and name == "report.txt"
+      and is_the_report(folder, name)
       and data == report.text(baseline, map)
   }
 
