@@ -2,12 +2,13 @@
 part app_outcomes
 
 import ./axis { Axis }
+import ./baseline { Baseline }
 import ./block { Block, Cell }
 import ./calibration { Calibration, Direction }
 import ./edits { Change }
 import ./flags
 import ./insertion
-import ./report { Baseline }
+import ./report
 import ./respacing
 import ./response { Position }
 import ./response_change

@@ -2,8 +2,8 @@
 import extra/term_ui as ui
 import extra/tui { Frame }
 import ./app { App }
+import ./baseline { Baseline }
 import ./calibration { Calibration }
-import ./report { Baseline }
 import ./samples
 import ./view
 

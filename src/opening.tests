@@ -1,7 +1,8 @@
 // What's said on opening each kind of folder.
 import io
 import system { FakeDisk, FakeLog }
-import ./report { Baseline }
+import ./baseline { Baseline }
+import ./report
 import ./samples
 import ./table_file
 import ./workspace

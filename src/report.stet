@@ -1,6 +1,7 @@
 // The report of a table's differences from its baseline.
 import unicode
 import ./axis { Axis, JumpLimit, MaxPoints }
+import ./baseline { Baseline }
 import ./block { Cell }
 import ./calibration { Calibration }
 import ./differences
@@ -8,15 +9,7 @@ import ./flags
 import ./response { Position }
 import ./response_change
 import ./scale { Scale, Stored }
-import ./table_file { DroppedMark, digest_of }
-
-// The digest is that of the baseline's file, so that a reader can tell which version was used.
-pub data Baseline { map: Calibration, digest: Text, dropped_mark: DroppedMark? = none }
-
-pub fn Baseline.decode(contents: [u8]) -> Baseline {
-  file = table_file.decode(contents)
-  Baseline { map: file.map, digest: digest_of(contents), dropped_mark: file.dropped_mark }
-}
+import ./table_file { digest_of }
 
 const first_line = "Brake calibration report"
 

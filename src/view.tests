@@ -1,4 +1,5 @@
 import ./axis { Axis, JumpLimit }
+import ./baseline { Baseline }
 import ./bench { Bench, down, end, escape, home, left, page_down, prose, right, shift_down, up }
 import ./calibration { Calibration }
 import ./report
@@ -244,7 +245,7 @@ test "b doesn't pass the baseline's mark to a table with other axes, though no c
   )
 
   var bench = Bench.new()
-  bench.app = App.new(report.Baseline { map: baseline, digest: "" }, map)
+  bench.app = App.new(Baseline { map: baseline, digest: "" }, map)
   screen = bench.press(each(">b", ">rb"))
   expect bench.app.map.value == map and screen.contains("not reviewed")
   expect screen.contains("Put 1 cell back to the baseline.")

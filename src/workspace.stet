@@ -4,9 +4,10 @@ import file_changes { Writer }
 import file_details
 import io
 import unix { Metadata }
+import ./baseline { Baseline }
 import ./calibration { Calibration }
 import ./differences
-import ./report { Baseline }
+import ./report
 import ./table_file { Decoded, DroppedMark }
 
 const lock_wait = 5s
