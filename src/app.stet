@@ -5,6 +5,7 @@ import ./axis { Axis }
 import ./baseline { Baseline }
 import ./block { Block, Cell }
 import ./calibration { Calibration, Direction }
+import ./differences
 import ./edits { Change }
 import ./flags
 import ./insertion
@@ -220,8 +221,13 @@ pub fn App.put_back(edit self) {
   if @baseline.map.is_reviewed and reverting.is_all_back(reverted, @baseline.map) {
     @notice = :done("{what}. It's reviewed, as the baseline is.")
     @commit(@baseline.map)
+  } else if @baseline.map.is_reviewed
+      and differences.differing_cells(@baseline.map, reverted).is_empty() {
+    // No cell differs, so the user would expect the mark to be back.
+    why = "The baseline's review doesn't cover it, since their axes differ."
+    @commit_edit(reverted, what, [why])
   } else {
-    @commit_edit(reverted, what, reverting.why_not_reviewed(reverted, @baseline.map))
+    @commit_edit(reverted, what)
   }
 }
 
@@ -330,12 +336,7 @@ pub fn App.scroll_report(edit self, strides: Int) {
 }
 
 // Where the user is looking: at the probe, or else at the cursor.
-pub fn App.focus(self) -> Position {
-  @probe else Position {
-    pedal: @map.pedal.points[@cursor.row],
-    speed: @map.speed.points[@cursor.column],
-  }
-}
+pub fn App.focus(self) -> Position { @probe else response.cell_position(@map, @cursor) }
 
 pub fn App.start_probe(edit self) { @probe = @focus() }
 

@@ -6,7 +6,7 @@ import ./block { Cell }
 import ./calibration { Calibration }
 import ./differences
 import ./flags
-import ./response { Position }
+import ./response { cell_position, pressure_if_inside }
 import ./response_change
 import ./scale { Scale, Stored }
 import ./table_file { digest_of }
@@ -80,7 +80,8 @@ fn limit_text(limit: JumpLimit, along: Scale, pressure: Scale) -> Text {
 
 fn differing_lines(baseline: Calibration, map: Calibration, cells: [Cell]) -> List<Text> {
   var lines = in_columns(map, cells.map(cell => {
-    var row = cell_row(map, cell, was: response_at_cell(baseline, map, cell), now: map.at(cell))
+    was = pressure_if_inside(baseline, cell_position(map, cell))
+    var row = cell_row(map, cell, was, now: map.at(cell))
     if differences.baseline_value(baseline, map, cell) is none { row.push("new") }
     row
   }))
@@ -94,7 +95,8 @@ fn differing_lines(baseline: Calibration, map: Calibration, cells: [Cell]) -> Li
 
 fn removed_lines(baseline: Calibration, map: Calibration, cells: [Cell]) -> List<Text> {
   var lines = in_columns(map, cells.map(cell => {
-    cell_row(baseline, cell, was: baseline.at(cell), now: response_at_cell(map, baseline, cell))
+    now = pressure_if_inside(map, cell_position(baseline, cell))
+    cell_row(baseline, cell, was: baseline.at(cell), now: now)
   }))
 
   if not cells.is_empty() {
@@ -102,12 +104,6 @@ fn removed_lines(baseline: Calibration, map: Calibration, cells: [Cell]) -> List
   }
 
   lines
-}
-
-// What one table requests where another has a cell, or none beyond its axes.
-fn response_at_cell(probed: Calibration, owner: Calibration, cell: Cell) -> Stored? {
-  at = Position { pedal: owner.pedal.points[cell.row], speed: owner.speed.points[cell.column] }
-  if response.is_inside(probed, at) { response.pressure_at(probed, at) } else { none }
 }
 
 fn in_columns(map: Calibration, take rows: List<List<Text>>) -> List<Text> {

@@ -2,11 +2,16 @@
 part response_corners, response_order
 
 import ./axis { Axis }
+import ./block { Cell }
 import ./calibration { Calibration }
 import ./scale { Stored, is_nearest, nearest, rounding_keeps_bounds }
 
 // A place on the two axes, in their stored integers.
 pub data Position { pedal: Stored, speed: Stored }
+
+pub fn cell_position(map: Calibration, cell: Cell) -> Position {
+  Position { pedal: map.pedal.points[cell.row], speed: map.speed.points[cell.column] }
+}
 
 pub fn is_inside(map: Calibration, at: Position) -> Bool {
   map.pedal.covers(at.pedal) and map.speed.covers(at.speed)
@@ -49,6 +54,11 @@ pub fn pressure_at(map: Calibration, at: Position) -> Stored {
   proof blend_is_between(map.pedal, row, at.pedal, upper, lower, low * width, high * width)
   proof rounding_keeps_bounds(pressure, total, height * width, low, high)
   Int(pressure)
+}
+
+// The table's response, or none where its axes don't reach.
+pub fn pressure_if_inside(map: Calibration, at: Position) -> Stored? {
+  if is_inside(map, at) { pressure_at(map, at) } else { none }
 }
 
 proof fn blend_is_between(

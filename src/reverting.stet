@@ -2,7 +2,9 @@
 import ./block { Block, Cell }
 import ./calibration { Calibration, has_shape, is_in_range }
 import ./differences
-import ./response { Position, axis_points_give_their_cell, is_inside, pressure_at }
+import ./response {
+  Position, axis_points_give_their_cell, cell_position, is_inside, pressure_at, pressure_if_inside,
+}
 import ./scale { Stored }
 
 pub data BeyondBaseline { place: Text }
@@ -74,12 +76,9 @@ pub fn put_back(map: Calibration, baseline: Calibration, block: Block) -> Calibr
       invariant is_in_range(cells, map.pressure)
         and is_back_up_to(cells, map, baseline, block, (row, column))
 
-      at = Position { pedal: map.pedal.points[row], speed: map.speed.points[column] }
-      if not is_inside(baseline, at) {
-        fail BeyondBaseline { place: map.place(Cell { row, column }) }
-      }
-
-      cells[row][column] = pressure_at(baseline, at)
+      cell = Cell { row, column }
+      cells[row][column] = pressure_if_inside(baseline, cell_position(map, cell))
+        else fail BeyondBaseline { place: map.place(cell) }
     }
   }
 
@@ -137,13 +136,4 @@ pub fn is_all_back(map: Calibration, baseline: Calibration) -> Bool {
     and map.speed == baseline.speed
     and map.pressure == baseline.pressure
     and map.cells == baseline.cells
-}
-
-// What to say of a table that isn't all back, if the report's count of cells suggests that it is.
-pub fn why_not_reviewed(map: Calibration, baseline: Calibration) -> List<Text> {
-  if baseline.is_reviewed and differences.differing_cells(baseline, map).is_empty() {
-    ["The baseline's review doesn't cover it, since their axes differ."]
-  } else {
-    []
-  }
 }

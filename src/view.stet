@@ -126,8 +126,7 @@ fn selection_text(app: App) -> Text {
 fn probe_text(app: App, at: Position) -> Text {
   (map, baseline) = (app.map, app.baseline.map)
   now = response.pressure_at(map, at)
-  comparison = if response.is_inside(baseline, at) {
-    was = response.pressure_at(baseline, at)
+  comparison = if response.pressure_if_inside(baseline, at) is some(was) {
     "Baseline {map.pressure.both(was)}, difference {map.pressure.difference(now - was)}"
   } else {
     "The baseline doesn't reach there."
