@@ -17,13 +17,7 @@ import ./reverting
 import ./scale { Amount, Scale, Stored }
 import ./workspace { Loss, SavedFile }
 
-pub type Question =
-  | pressure
-  | factor
-  | pedal_point
-  | speed_point
-  | new_place(Direction)
-  | probe_position
+pub type Question = pressure | factor | new_point(Direction) | new_place(Direction) | probe_position
 
 pub data Prompt { question: Question, text: Text }
 
@@ -396,19 +390,13 @@ fn App.answer(edit self, question: Question, text: Str) {
 
       @try_change(:multiply(factor))
     }
-    :pedal_point => {
-      point = stored_typed(@map.pedal.scale, text)
-      grown = insertion.add_pedal_point(@map, point)
-      row = @map.pedal.place_for(point)
-      @commit_edit(grown, "Inserted a row at {grown.pedal.scale.both(point)}")
-      (@cursor.row, @anchor) = (row, none)
-    }
-    :speed_point => {
-      point = stored_typed(@map.speed.scale, text)
-      grown = insertion.add_speed_point(@map, point)
-      column = @map.speed.place_for(point)
-      @commit_edit(grown, "Inserted a column at {grown.speed.scale.both(point)}")
-      (@cursor.column, @anchor) = (column, none)
+    :new_point(direction) => {
+      side = @map.axis(direction)
+      point = stored_typed(side.scale, text)
+      index = side.place_for(point)
+      what = "Inserted a {direction.line_name} at {side.scale.both(point)}"
+      @commit_edit(insertion.add_point(@map, direction, point), what)
+      (@cursor, @anchor) = (@cursor.with_index(direction, index), none)
     }
     :new_place(direction) => @move_point(direction, stored_typed(@map.axis(direction).scale, text))
     :probe_position => {

@@ -30,11 +30,11 @@ spec fn after_answer(
   match question {
     :pressure => after_change(map, block, :set(try map.pressure.read(text)))
     :factor => after_change(map, block, :multiply(try Amount.read(text)))
-    :pedal_point => {
+    :new_point(:pedal) => {
       point = try value_typed(map.pedal.scale, text)
       if insertion.add_pedal_point(map, point) returns grown { grown } else { none }
     }
-    :speed_point => {
+    :new_point(:speed) => {
       point = try value_typed(map.speed.scale, text)
       if insertion.add_speed_point(map, point) returns grown { grown } else { none }
     }

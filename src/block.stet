@@ -11,6 +11,13 @@ pub fn Cell.index(self, direction: Direction) -> Size {
   }
 }
 
+pub fn Cell.with_index(self, direction: Direction, index: Size) -> Cell {
+  match direction {
+    :pedal => Cell { ..self, row: index }
+    :speed => Cell { ..self, column: index }
+  }
+}
+
 // A rectangle of cells, which includes all four of its edges.
 pub data Block { top: Size, left: Size, bottom: Size, right: Size }
   where top <= bottom and left <= right

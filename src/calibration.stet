@@ -17,7 +17,11 @@ pub type Calibration {
   claim if @is_reviewed { never_falls(@cells, @speed.points.size) }
   claim if @is_reviewed { @pedal.fits_its_room() and @speed.fits_its_room() }
 
-pub type Direction = pedal | speed
+// One of the two axes. `line_name` is what the cells of one of its points are called.
+pub table Direction | line_name: Str {
+  pedal             | "row"
+  speed             | "column"
+}
 
 pub data WrongShape { rows: Size, columns: Size }
 
@@ -103,14 +107,15 @@ pub spec fn Calibration.can_be_reviewed(self) -> Bool {
 pub fn Calibration.excess_points(self) -> Text? {
   claim (result is none) == (@pedal.fits_its_room() and @speed.fits_its_room())
 
-  (pedal, speed) = (excess_on("pedal", @pedal), excess_on("speed", @speed))
+  (pedal, speed) = (@excess_on(:pedal), @excess_on(:speed))
   if pedal is some(first) and speed is some(second) { return "{first}; {second}" }
   pedal else speed
 }
 
-fn excess_on(name: Str, side: Axis) -> Text? {
+fn Calibration.excess_on(self, direction: Direction) -> Text? {
+  side = @axis(direction)
   most = try side.max_points
-  if side.size() > most { "{side.size()} {name} points, room for {most}" } else { none }
+  if side.size() > most { "{side.size()} {direction.name} points, room for {most}" } else { none }
 }
 
 // Says that two tables differ in their review marks at most.

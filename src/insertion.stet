@@ -1,7 +1,7 @@
 // New axis points. Their cells follow the response that was there, to the nearest step. Beyond the
 // end of an axis they repeat its last cells, since extending the slope could leave the range.
 import ./axis { Axis }
-import ./calibration { Calibration }
+import ./calibration { Calibration, Direction }
 import ./response {
   Position, axis_points_give_their_cell, more_pedal_never_brakes_less, pressure_at,
 }
@@ -14,6 +14,13 @@ pub spec fn closest_on(axis: Axis, point: Stored) -> Stored {
     axis.last()
   } else {
     point
+  }
+}
+
+pub fn add_point(map: Calibration, direction: Direction, point: Stored) -> Calibration {
+  match direction {
+    :pedal => add_pedal_point(map, point)
+    :speed => add_speed_point(map, point)
   }
 }
 

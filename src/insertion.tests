@@ -22,11 +22,11 @@ type Point = Int where -50 <= it <= 200
 test "a new point makes no reversal, and moves the response by a step at most" (
   sketch: samples.Sketch,
   point: Point,
-  is_pedal: Bool,
+  direction: Direction,
 ) {
   map = sketch.build_rising()
-  if (if is_pedal { map.pedal } else { map.speed }).points.has(point) { return }
-  var grown = if is_pedal { add_pedal_point(map, point) } else { add_speed_point(map, point) }
+  if map.axis(direction).points.has(point) { return }
+  var grown = add_point(map, direction, point)
   grown.mark_reviewed()
   for pedal in map.pedal.first()..=map.pedal.last() by 7 {
     for speed in map.speed.first()..=map.speed.last() by 7 {

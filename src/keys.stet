@@ -75,8 +75,8 @@ fn editing(edit app: App) {
   if ui.is_pressed(:char('m')) { app.change(:smooth(:pedal)) }
   if ui.is_pressed(:char('M')) { app.change(:smooth(:speed)) }
   if ui.is_pressed(:char('b')) { app.put_back() }
-  if ui.is_pressed(:char('i')) { app.ask(:pedal_point) }
-  if ui.is_pressed(:char('I')) { app.ask(:speed_point) }
+  if ui.is_pressed(:char('i')) { app.ask(:new_point(:pedal)) }
+  if ui.is_pressed(:char('I')) { app.ask(:new_point(:speed)) }
   if ui.is_pressed(:char('x')) { app.remove_point(:pedal) }
   if ui.is_pressed(:char('X')) { app.remove_point(:speed) }
   if ui.is_pressed(:char('v')) { app.ask(:new_place(:pedal)) }

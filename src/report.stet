@@ -1,9 +1,9 @@
 // The report of a table's differences from its baseline.
 import unicode
-import ./axis { Axis, JumpLimit, MaxPoints }
+import ./axis { JumpLimit, MaxPoints }
 import ./baseline { Baseline }
 import ./block { Cell }
-import ./calibration { Calibration }
+import ./calibration { Calibration, Direction }
 import ./differences
 import ./flags
 import ./response { cell_position, pressure_if_inside }
@@ -29,8 +29,7 @@ pub fn text(baseline: Baseline, map: Calibration) -> Text {
   found = flags.find(map)
   cells = differences.differing_cells(baseline.map, map)
   removed = differences.removed_cells(baseline.map, map)
-  axes = axis_lines("pedal", baseline.map.pedal, map.pedal, map.pressure)
-    + axis_lines("speed", baseline.map.speed, map.speed, map.pressure)
+  axes = axis_lines(baseline.map, map, :pedal) + axis_lines(baseline.map, map, :speed)
   heading = """
     {first_line}
 
@@ -59,13 +58,14 @@ fn section(title: Str, lines: [Text]) -> Text {
   "\n{title}\n" + lines.map(line => "  {line}\n").join("")
 }
 
-fn axis_lines(name: Str, before: Axis, after: Axis, pressure: Scale) -> List<Text> {
+fn axis_lines(baseline: Calibration, map: Calibration, direction: Direction) -> List<Text> {
+  (name, before, after) = (direction.name, baseline.axis(direction), map.axis(direction))
   differences.axis_changes(before, after).map(change => match change {
     :inserted(point) => "Inserted the {name} point {after.scale.both(point)}"
     :removed(point) => "Removed the {name} point {before.scale.both(point)}"
     :jump_limit(was, now) =>
-      "Changed the {name} jump limit from {limit_text(was, before.scale, pressure)}"
-        + " to {limit_text(now, after.scale, pressure)}"
+      "Changed the {name} jump limit from {limit_text(was, before.scale, map.pressure)}"
+        + " to {limit_text(now, after.scale, map.pressure)}"
     :room(was, now) => "Changed the {name} room from {room_text(was)} to {room_text(now)}"
   })
 }

@@ -1,3 +1,4 @@
+import ./axis { Axis }
 import ./block { Block }
 import ./edits
 import ./insertion

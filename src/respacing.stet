@@ -69,11 +69,7 @@ pub fn move_point(map: Calibration, direction: Direction, index: Size, to: Store
   claim if succeeds and map.has_no_reversal() { result.has_no_reversal() }
 
   map.axis(direction).check_neighbors(index, to)
-  grown = match direction {
-    :pedal => insertion.add_pedal_point(map, to)
-    :speed => insertion.add_speed_point(map, to)
-  }
-
+  grown = insertion.add_point(map, direction, to)
   is_lower = to < map.axis(direction).points[index]
   remove_point(grown, direction, if is_lower { index + 1 } else { index })
 }

@@ -2,7 +2,7 @@
 part response_change_bound
 
 import ./axis { Axis }
-import ./calibration { Calibration }
+import ./calibration { Calibration, Direction }
 import ./response { Bracket, Position, is_inside, pressure_at, side_total }
 import ./scale { Stored }
 
@@ -125,9 +125,7 @@ pub fn lines(before: Calibration, after: Calibration) -> List<Text> {
     ["The tables share no position."]
   }
 
-  compared
-    + span_lines("pedal", before.pedal, after.pedal)
-    + span_lines("speed", before.speed, after.speed)
+  compared + span_lines(before, after, :pedal) + span_lines(before, after, :speed)
 }
 
 fn peak_text(map: Calibration, peak: Peak?) -> Text {
@@ -136,9 +134,10 @@ fn peak_text(map: Calibration, peak: Peak?) -> Text {
     + " {map.speed.scale.quantity(at.speed)}"
 }
 
-fn span_lines(name: Str, before: Axis, after: Axis) -> List<Text> {
-  if before.first() == after.first() and before.last() == after.last() { return [] }
-  ["The {name} span was {span_text(before)}, and is {span_text(after)}."]
+fn span_lines(before: Calibration, after: Calibration, direction: Direction) -> List<Text> {
+  (was, now) = (before.axis(direction), after.axis(direction))
+  if was.first() == now.first() and was.last() == now.last() { return [] }
+  ["The {direction.name} span was {span_text(was)}, and is {span_text(now)}."]
 }
 
 fn span_text(side: Axis) -> Text {

@@ -3,7 +3,7 @@ import codec
 import json { Json }
 import sha256
 import ./axis { Axis, JumpLimit, MaxPoints }
-import ./calibration { Calibration }
+import ./calibration { Calibration, Direction }
 import ./scale { Scale, Stored }
 
 data SavedAxis {
@@ -63,8 +63,8 @@ pub fn decode(contents: [u8]) -> Decoded {
     fail Invalid { reason: if e.path.is_empty() { "{e}" } else { "{e.path}: {e.reason}" } }
   }
 
-  pedal = decode_axis("pedal", saved.pedal)
-  speed = decode_axis("speed", saved.speed)
+  pedal = decode_axis(:pedal, saved.pedal)
+  speed = decode_axis(:speed, saved.speed)
   var map = Calibration.new(pedal, speed, saved.pressure, saved.cells) catch e {
     fail Invalid { reason: "cells: {e}" }
   }
@@ -76,9 +76,9 @@ pub fn decode(contents: [u8]) -> Decoded {
   Decoded { map }
 }
 
-fn decode_axis(name: Str, saved: SavedAxis) -> Axis {
+fn decode_axis(direction: Direction, saved: SavedAxis) -> Axis {
   Axis.new(saved.scale, saved.points, saved.jump_limit, saved.max_points) catch e {
-    fail Invalid { reason: "{name}: {e}" }
+    fail Invalid { reason: "{direction.name}: {e}" }
   }
 }
 

@@ -141,8 +141,8 @@ fn question_text(app: App, question: Question) -> Text {
   match question {
     :pressure => "Set to ({map.pressure.unit}, or #integer):"
     :factor => "Multiply by (1.05 adds 5%):"
-    :pedal_point => "New pedal point ({map.pedal.scale.unit}, or #integer):"
-    :speed_point => "New speed point ({map.speed.scale.unit}, or #integer):"
+    :new_point(direction) =>
+      "New {direction.name} point ({map.axis(direction).scale.unit}, or #integer):"
     :new_place(direction) =>
       "Move the {direction.name} point to ({map.axis(direction).scale.unit}, or #integer):"
     :probe_position => "Probe at pedal ({map.pedal.scale.unit}) and speed ({map.speed.scale.unit}):"
