@@ -25,6 +25,13 @@ pub data Prompt { question: Question, text: Text }
 pub data SaveRequest { agreed: List<SavedFile> = [] }
 pub type Dialog = help | confirm_quit | confirm_overwrite(Loss, SaveRequest)
 
+// What's known of the folder's files. They can only be relied on in the first case.
+type SaveState =
+  | settled(Frozen<Calibration>)  // This table was opened or saved, and needs no saving.
+  | stale_report                  // The table was opened without a report that's up to date.
+  | held_back                     // The last save only asked a question, or was refused.
+  | failed                        // The last save failed, and may have been partly done.
+
 // The outcome of the last key.
 pub type Notice = done(Text) | refused(Text) | warning(Text)
 
@@ -42,8 +49,7 @@ pub type App {
   // Every key copies the App, so tables are shared.
   pub readonly baseline: Frozen<Baseline>,
   pub readonly map: Frozen<Calibration>,
-  // The table that needs no saving, or none if the files can't be relied on.
-  pub saved: Frozen<Calibration>?,
+  save_state: SaveState,
   pub readonly cursor: Cell = Cell { row: 0, column: 0 },
   // The corner of the selected block that's opposite the cursor.
   pub readonly anchor: Cell? = none,
@@ -81,12 +87,50 @@ pub type App {
           == old @past + [Snapshot { map: old @map, cursor: old @cursor, anchor: old @anchor }])
   }
 
-pub fn App.new(take baseline: Baseline, take map: Calibration) -> App {
+pub fn App.new(
+  take baseline: Baseline,
+  take map: Calibration,
+  is_report_stale: Bool = false,
+) -> App {
   opened = Frozen.of(map)
-  App { baseline: Frozen.of(baseline), map: opened, saved: opened }
+  save_state: SaveState = if is_report_stale { :stale_report } else { :settled(opened) }
+  App { baseline: Frozen.of(baseline), map: opened, save_state }
 }
 
-pub fn App.has_unsaved_changes(self) -> Bool { @saved != @map }
+pub fn App.needs_saving(self) -> Bool {
+  match @save_state {
+    :settled(map) => map != @map
+    :stale_report | :held_back | :failed => true
+  }
+}
+
+// A table can need saving for its files' sake alone. If it has never been edited, it's still the
+// one that was opened, so there's no work to lose.
+pub fn App.has_work_to_rescue(self) -> Bool {
+  was_edited = not (@past.is_empty() and @future.is_empty())
+  was_edited and @needs_saving()
+}
+
+pub fn App.save_succeeded(edit self) {
+  @save_state = :settled(@map)
+  @notice = :done("Saved table.json and report.txt.")
+}
+
+pub fn App.save_needs_consent(edit self, loss: Loss, take request: SaveRequest) {
+  @save_state = :held_back
+  @dialog = :confirm_overwrite(loss, request)
+}
+
+pub fn App.save_was_refused(edit self, reason: Str) {
+  @save_state = :held_back
+  @notice = :warning("Not saved: {reason}")
+}
+
+pub fn App.save_failed(edit self, reason: Str, is_report_missing: Bool) {
+  @save_state = :failed
+  loss = if is_report_missing { "\nreport.txt is missing." } else { "" }
+  @notice = :warning("Not saved: {reason}{loss}")
+}
 
 // The cells that an edit applies to.
 pub fn App.selection(self) -> Block {

@@ -55,7 +55,7 @@ pub fn handle(edit app: App) {
   if ui.is_pressed(:char('s'), help: "save") { app.save_request = SaveRequest {} }
   if ui.is_pressed(:char('?'), help: "keys") { app.dialog = :help }
   if ui.is_pressed(:char('q'), help: "quit") {
-    if app.has_unsaved_changes() { app.dialog = :confirm_quit } else { ui.quit() }
+    if app.needs_saving() { app.dialog = :confirm_quit } else { ui.quit() }
   }
 }
 

@@ -44,8 +44,7 @@ type State { app: App, workspace: Workspace, rescue_failure: io.Error? = none }
 
 fn State.new(take opened: Opened) -> State {
   warnings = opening.warnings(opened)
-  var app = App.new(opened.baseline, opened.map)
-  if opened.is_report_stale { app.saved = none }
+  var app = App.new(opened.baseline, opened.map, opened.is_report_stale)
   if not warnings.is_empty() { app.set_notice(:warning(warnings.join("\n"))) }
   State { app, workspace: opened.workspace }
 }
@@ -60,28 +59,21 @@ fn State.save_if_requested(edit self) {
 
   // The table only counts as saved once both files are written.
   claim if old @app.save_request is not none {
-    @app.has_unsaved_changes() == not Workspace.save returned _
+    @app.needs_saving() == not Workspace.save returned _
   }
 
   request = @app.save_request.take() else return
-
-  // A save that fails may have been partly done.
-  @app.saved = none
   @workspace.save(@app.baseline, @app.map, request.agreed) catch e {
     match e {
-      NeedsConsent(needed) => @app.dialog = :confirm_overwrite(needed.loss, request)
-      BaselineInside(reason) => @app.set_notice(:warning("Not saved: {reason}"))
-      io.Error(reason) => {
-        loss = if @workspace.is_report_missing() { "\nreport.txt is missing." } else { "" }
-        @app.set_notice(:warning("Not saved: {reason}{loss}"))
-      }
+      NeedsConsent(needed) => @app.save_needs_consent(needed.loss, request)
+      BaselineInside(reason) => @app.save_was_refused("{reason}")
+      io.Error(reason) => @app.save_failed("{reason}", @workspace.is_report_missing())
     }
 
     return
   }
 
-  @app.saved = @app.map
-  @app.set_notice(:done("Saved table.json and report.txt."))
+  @app.save_succeeded()
 }
 
 fn State.run_view(edit self) -> ui.Ending {
@@ -110,8 +102,7 @@ fn State.run_on_screen(edit self) -> ui.Ending {
 
 // The user didn't choose to save these changes or to lose them, so they go in a file of their own.
 fn State.rescue(edit self) {
-  is_untouched = @app.past.is_empty() and @app.future.is_empty()
-  if is_untouched or not @app.has_unsaved_changes() { return }
+  if not @app.has_work_to_rescue() { return }
   path = tasks.uncanceled(forever, () => @workspace.rescue(@app.map)) catch e {
     @rescue_failure = e
     return

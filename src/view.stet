@@ -53,7 +53,7 @@ pub fn show(edit app: App) {
 fn title_line(app: App, found: [Flag]) {
   ui.row(gap: 2, () => {
     ui.label("Brake map", style: Style { bold: true })
-    if app.has_unsaved_changes() { ui.label("unsaved", style: Style { color: :cyan }) }
+    if app.needs_saving() { ui.label("unsaved", style: Style { color: :cyan }) }
     ui.spacer()
     color = if found.first() is some(worst) { grid.flag_mark(worst.kind).1 } else { Color.usual }
     ui.label(flags.summary(found), style: Style { color })
