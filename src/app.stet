@@ -14,8 +14,9 @@ import ./respacing
 import ./response { Position }
 import ./response_change
 import ./reverting
+import ./saved_files { SavedFile }
 import ./scale { Amount, Scale, Stored }
-import ./workspace { Loss, SavedFile }
+import ./workspace { Loss }
 
 pub type Question = pressure | factor | new_point(Direction) | new_place(Direction) | probe_position
 

@@ -47,9 +47,9 @@ pub fn show(edit app: App, dialog: Dialog) {
       if is_confirmed(edit app, "quit") { ui.quit() }
     })
     :confirm_overwrite(loss, request) => {
-      (name, harm) = overwrite_question(loss)
+      name = loss.file.file_name
       ui.dialog(name, "Replace {name}?", gap: 1, () => {
-        ui.text(harm)
+        ui.text(explain(loss))
         if is_confirmed(edit app, "replace it") {
           app.save_request = SaveRequest { agreed: request.agreed + [loss.file] }
         }
@@ -58,10 +58,10 @@ pub fn show(edit app: App, dialog: Dialog) {
   }
 }
 
-table overwrite_question(loss: Loss) -> (Str, Str) {
-  :changed_table  => ("table.json", "It has changed since this editor read it. Saving will lose those changes.")
-  :foreign_report => ("report.txt", "It isn't one of this editor's reports. Saving will lose it.")
-  :last_record    => ("report.txt", opening.table_is_missing)
+table explain(loss: Loss) -> Str {
+  :changed_table  => "It has changed since this editor read it. Saving will lose those changes."
+  :foreign_report => "It isn't one of this editor's reports. Saving will lose it."
+  :last_record    => opening.table_is_missing
 }
 
 fn is_confirmed(edit app: App, action: Str) -> Bool {

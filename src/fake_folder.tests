@@ -5,8 +5,9 @@ import ./block { Block }
 import ./calibration { Calibration }
 import ./edits
 import ./samples
+import ./saved_files { SavedFile }
 import ./table_file
-import ./workspace { Opened, SavedFile, open }
+import ./workspace { Opened, open }
 
 pub fn disk_with_baseline() -> FakeDisk {
   var disk = FakeDisk.new()

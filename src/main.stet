@@ -13,6 +13,7 @@ import ./app { App }
 import ./calibration { Calibration }
 import ./keys
 import ./opening
+import ./rescues
 import ./stoppable_screen { StoppableScreen }
 import ./table_file
 import ./view
@@ -35,7 +36,7 @@ claim never uses App.new except [State.new]
 claim never uses Calibration.mark_reviewed except [App.toggle_review, table_file.decode]
 
 // Nothing else changes a file, so the claims of these two cover all that's written.
-claim never uses files except [files.read, Workspace.save, Workspace.rescue]
+claim never uses files except [files.read, Workspace.save, rescues.write]
 
 // How long the program has to keep unsaved changes after a signal such as SIGTERM.
 const time_to_stop = 60s
@@ -103,7 +104,7 @@ fn State.run_on_screen(edit self) -> ui.Ending {
 // The user didn't choose to save these changes or to lose them, so they go in a file of their own.
 fn State.rescue(edit self) {
   if not @app.has_work_to_rescue() { return }
-  path = tasks.uncanceled(forever, () => @workspace.rescue(@app.map)) catch e {
+  path = tasks.uncanceled(forever, () => rescues.write(@workspace.folder, @app.map)) catch e {
     @rescue_failure = e
     return
   }

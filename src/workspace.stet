@@ -1,5 +1,4 @@
 // The folder that holds the table that's being tuned, and its report.
-import big
 import file_changes { Writer }
 import file_details
 import io
@@ -8,12 +7,12 @@ import ./baseline { Baseline }
 import ./calibration { Calibration }
 import ./differences
 import ./report
+import ./rescues
+import ./saved_files { SavedFile, find_report, lock_wait, read_if_there, report_in, table_in }
 import ./table_file { Decoded, DroppedMark }
 
-const lock_wait = 5s
-
 pub type Workspace {
-  folder: Path,
+  pub readonly folder: Path,
   baseline_file: Path,
   // The baseline's file as it was opened, to know it by if it's moved or its name leads elsewhere.
   baseline_stat: io.Stat?,
@@ -40,8 +39,6 @@ CantOpen is Shown {
   fn text(self) -> Text { @reason }
 }
 
-pub type SavedFile = table_json | report_txt
-
 // What a save may only replace after a yes to that file.
 pub table Loss   | file: SavedFile {
   changed_table  | :table_json
@@ -61,36 +58,6 @@ BaselineInside is Shown {
   }
 }
 
-fn table_in(folder: Path) -> Path { "{folder}/table.json" }
-fn report_in(folder: Path) -> Path { "{folder}/report.txt" }
-
-fn read_if_there(path: Path) -> List<u8>? {
-  io.read(path) catch io.Error { reason: :missing, .. } { return none }
-}
-
-fn list_rescued(folder: Path) -> List<Text> {
-  entries = io.list(folder) catch io.Error { reason: :missing, .. } { return [] }
-
-  // A number may be too long for an Int, so they're compared by their lengths and then their
-  // digits.
-  var found = List<(Size, Text, Text)>()
-  for entry in entries {
-    if entry.stat.kind is not :folder and rescue_number(entry.name) is some(number) {
-      found.push((number.size, number, entry.name))
-    }
-  }
-
-  found.sorted().map(((_, _, name)) => name)
-}
-
-// Returns the N of unsaved-N.json, without leading zeros.
-fn rescue_number(name: Str) -> Str? {
-  rest = try name.strip_prefix("unsaved-")
-  digits = try rest.strip_suffix(".json")
-  if digits.is_empty() or not digits.bytes.all(byte => byte.is_digit()) { return none }
-  digits[digits.skip(0, "0")..]
-}
-
 // Carries on from the table in the folder, or else starts from the baseline. It writes nothing.
 pub fn open(baseline_file: Path, folder: Path) -> Opened {
   claim never uses files except [files.read]
@@ -99,7 +66,7 @@ pub fn open(baseline_file: Path, folder: Path) -> Opened {
 
   // No way of opening the folder leaves out its rescued work.
   claim if succeeds {
-    any list_rescued(listed) returned names {
+    any rescues.list(listed) returned names {
       listed.bytes == folder.bytes and result.rescued == names
     }
   }
@@ -111,7 +78,7 @@ pub fn open(baseline_file: Path, folder: Path) -> Opened {
   }
 
   var workspace = Workspace { folder, baseline_file, baseline_stat: io.stat(baseline_file) }
-  rescued = list_rescued(folder)
+  rescued = rescues.list(folder)
   table_path = table_in(folder)
   contents = read_if_there(table_path) else {
     is_report_last_record = find_report(report_in(folder)) is :own
@@ -137,54 +104,6 @@ pub fn open(baseline_file: Path, folder: Path) -> Opened {
 
 // Says whether the folder had a table.json when this editor last read or wrote it.
 pub fn Workspace.has_table(self) -> Bool { @known_table is not none }
-
-// Keeps work that wasn't saved under the number after the highest, and returns its path.
-pub fn Workspace.rescue(self, map: Calibration) -> Path {
-  // It can't replace anything.
-  claim never uses files except [files.read, io.make_folders, io.save_new]
-
-  io.make_folders(@folder)
-  contents = table_file.encode(map)
-
-  // The folder may not be listable, or that name may be too long. Any number beats losing the work.
-  rescue_after(@folder, highest_rescued(@folder), contents) catch _ {
-    rescue_after(@folder, big.Integer.from_int(0), contents)
-  }
-}
-
-// Returns 0 if the folder has no rescued work.
-fn highest_rescued(folder: Path) -> big.Integer {
-  names = list_rescued(folder)
-  digits = if names.last() is some(name) { rescue_number(name) } else { none }
-  big.Integer.parse_decimal("0{digits else ""}") else panic("a rescue's number is all digits")
-}
-
-// Takes the first free number above `taken`.
-fn rescue_after(folder: Path, take taken: big.Integer, contents: Str) -> Path {
-  loop {
-    taken = taken.add_int(1)
-    path: Path = "{folder}/unsaved-{taken.decimal()}.json"
-    io.save_new(path, contents, wait: lock_wait) catch io.Error { reason: :exists, .. } { continue }
-    return path
-  }
-}
-
-type FoundReport = missing | own | foreign
-
-// Whatever has no first line that can be read is someone else's too, such as a folder or a broken
-// link.
-fn find_report(path: Path) -> FoundReport {
-  file = io.open(path) catch e {
-    if e.reason is not (:missing | :denied | :link | :invalid | :not_folder | :not_file) { fail e }
-    return if io.exists(path) { :foreign } else { :missing }
-  }
-
-  if file.stat().kind is not :file { return :foreign }
-
-  var start = List.filled(report.start_size, u8(0))
-  size = file.read_at(0, edit start)
-  if report.is_own(start[..size]) { :own } else { :foreign }
-}
 
 // Says that this is report.txt, in the folder that the save opened.
 spec fn is_the_report(folder: io.Folder, name: Str) -> Bool {
@@ -280,13 +199,13 @@ pub fn Workspace.save(edit self, baseline: Baseline, map: Calibration, agreed: [
 
     // That took a while, and other programs don't take the lock.
     @check_before_replacing(folder, contents, agreed)
-    folder.remove("report.txt")
+    folder.remove(SavedFile.report_txt.file_name)
   })
 
   @known_table = Frozen.of(contents)
 
   // Another program may have put a report.txt here since.
-  folder.save_new("report.txt", report_text)
+  folder.save_new(SavedFile.report_txt.file_name, report_text)
 }
 
 fn Workspace.check_before_replacing(self, folder: io.Folder, contents: [u8], agreed: [SavedFile]) {

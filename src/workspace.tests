@@ -116,51 +116,6 @@ test "it won't open what it couldn't save safely" {
   expect reopen() fails CantOpen { .. }
 }
 
-test "rescued work is listed by its number, however that's written" {
-  wanted = ["0", "2", "009", "10", "99999999999999999999"].map(number => "unsaved-{number}.json")
-  for name in wanted { Fs.files["work/{name}"] = [] }
-  for other in ["", "old", "-1", "+1", "1a", "1.5", "٣"] {
-    Fs.files["work/unsaved-{other}.json"] = []
-  }
-
-  for other in ["my-unsaved-1.json", "unsaved-1.json.bak", "unsaved-3.json/unsaved-4.json"] {
-    Fs.files["work/{other}"] = []
-  }
-
-  expect reopen().rescued == wanted
-}
-
-test "all that's rescued is found, and neither opening nor saving changes it" {
-  var names = List<Text>()
-  for steps in 1..=11 {
-    names.push(reopen().workspace.rescue(raised(steps)).display().trim_prefix("work/"))
-    if steps > 5 { save_new_session(raised(0)) }
-    expect reopen().rescued == names and reopen().map == raised(0)
-  }
-
-  for at, name in names {
-    expect io.read_text("work/{name}") == table_file.encode(raised(at + 1))
-  }
-}
-
-test "a rescue takes the number after the highest, however that's written" {
-  (highest, next) =
-    each(("2", "3"), ("009", "10"), ("99999999999999999999", "100000000000000000000"))
-  for number in ["0", highest] { Fs.files["work/unsaved-{number}.json"] = [] }
-  expect reopen().workspace.rescue(raised(1)).display() == "work/unsaved-{next}.json"
-  expect reopen().rescued.last() == "unsaved-{next}.json"
-}
-
-test "a rescue passes over a folder that has the next name" {
-  for name in ["unsaved-2.json", "unsaved-3.json/notes"] { Fs.files["work/{name}"] = [] }
-  expect reopen().workspace.rescue(raised(1)).display() == "work/unsaved-4.json"
-}
-
-test "work is still rescued if the next name would be too long" {
-  Fs.files["work/unsaved-{"9".repeat(242)}.json"] = []  // A name can have 255 bytes.
-  expect reopen().workspace.rescue(raised(1)).display() == "work/unsaved-1.json"
-}
-
 test "someone else's table is only replaced on request" {
   var session = reopen()
   save_session(edit session, raised(1))
