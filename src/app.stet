@@ -5,6 +5,7 @@ import ./axis { Axis }
 import ./baseline { Baseline }
 import ./block { Block, Cell }
 import ./calibration { Calibration, Direction }
+import ./consent { Loss }
 import ./differences
 import ./edits { Change }
 import ./flags
@@ -16,7 +17,6 @@ import ./response_change
 import ./reverting
 import ./saved_files { SavedFile }
 import ./scale { Amount, Scale, Stored }
-import ./workspace { Loss }
 
 pub type Question = pressure | factor | new_point(Direction) | new_place(Direction) | probe_position
 

@@ -1,8 +1,8 @@
 // The boxes that open over the table.
 import extra/term_ui as ui
 import ./app { App, Dialog, SaveRequest }
+import ./consent { Loss }
 import ./opening
-import ./workspace { Loss }
 
 const key_guide: List<(Text, Text)> = [
   ("arrows", "move; Home, End, PgUp and PgDn go to the edges"),

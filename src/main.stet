@@ -10,14 +10,16 @@ import tasks
 import terminal
 import extra/term_ui as ui
 import ./app { App }
+import ./baseline_file { BaselineInside }
 import ./calibration { Calibration }
+import ./consent { NeedsConsent }
 import ./keys
 import ./opening
 import ./rescues
 import ./stoppable_screen { StoppableScreen }
 import ./table_file
 import ./view
-import ./workspace { BaselineInside, NeedsConsent, Opened, Workspace }
+import ./workspace { Opened, Workspace }
 
 // Edits a table of brake pressure against pedal travel and speed. It starts from FOLDER/table.json,
 // or from BASELINE if that isn't there yet. BASELINE is never changed.

@@ -1,10 +1,10 @@
 // The folder that holds the table that's being tuned, and its report.
 import file_changes { Writer }
-import file_details
 import io
-import unix { Metadata }
 import ./baseline { Baseline }
+import ./baseline_file { BaselineFile, BaselineInside }
 import ./calibration { Calibration }
+import ./consent { NeedsConsent }
 import ./differences
 import ./report
 import ./rescues
@@ -13,9 +13,7 @@ import ./table_file { Decoded, DroppedMark }
 
 pub type Workspace {
   pub readonly folder: Path,
-  baseline_file: Path,
-  // The baseline's file as it was opened, to know it by if it's moved or its name leads elsewhere.
-  baseline_stat: io.Stat?,
+  baseline_file: BaselineFile,
   // What table.json held when this editor last read or wrote it, or none if it was missing.
   known_table: Frozen<List<u8>>? = none,
 }
@@ -39,29 +37,10 @@ CantOpen is Shown {
   fn text(self) -> Text { @reason }
 }
 
-// What a save may only replace after a yes to that file.
-pub table Loss   | file: SavedFile {
-  changed_table  | :table_json
-  foreign_report | :report_txt
-  last_record    | :report_txt
-}
-
-// Saving would lose something, so nothing was touched.
-pub data NeedsConsent { loss: Loss }
-
-// Saving could replace the baseline, so nothing was touched.
-pub data BaselineInside {}
-
-BaselineInside is Shown {
-  fn text(self) -> Text {
-    "keep the baseline outside FOLDER, so that saving can't replace it"
-  }
-}
-
 // Carries on from the table in the folder, or else starts from the baseline. It writes nothing.
-pub fn open(baseline_file: Path, folder: Path) -> Opened {
+pub fn open(baseline_path: Path, folder: Path) -> Opened {
   claim never uses files except [files.read]
-  claim if succeeds { io.is_within(baseline_file, folder) returned false }
+  claim if succeeds { io.is_within(baseline_path, folder) returned false }
   claim if succeeds { differences.is_comparable(result.baseline.map, result.map) }
 
   // No way of opening the folder leaves out its rescued work.
@@ -71,13 +50,13 @@ pub fn open(baseline_file: Path, folder: Path) -> Opened {
     }
   }
 
-  if io.is_within(baseline_file, folder) { fail CantOpen { reason: BaselineInside {}.text() } }
+  if io.is_within(baseline_path, folder) { fail CantOpen { reason: baseline_file.keep_it_outside } }
 
-  baseline = Baseline.decode(io.read(baseline_file)) catch table_file.Invalid(e) {
-    fail CantOpen { reason: "{baseline_file.display()}: {e}" }
+  baseline = Baseline.decode(io.read(baseline_path)) catch table_file.Invalid(e) {
+    fail CantOpen { reason: "{baseline_path.display()}: {e}" }
   }
 
-  var workspace = Workspace { folder, baseline_file, baseline_stat: io.stat(baseline_file) }
+  var workspace = Workspace { folder, baseline_file: BaselineFile.locate(baseline_path) }
   rescued = rescues.list(folder)
   table_path = table_in(folder)
   contents = read_if_there(table_path) else {
@@ -131,12 +110,12 @@ pub fn Workspace.save(edit self, baseline: Baseline, map: Calibration, agreed: [
   }
 
   // Whatever has been agreed to, the baseline is looked for first, and again before a file goes.
-  claim before io.Folder.open_or_create(_) { last Workspace.holds_baseline returned false }
+  claim before io.Folder.open_or_create(_) { last BaselineFile.is_inside returned false }
   claim before io.Folder.remove(_, _, _) {
-    after Writer.sync(_) returned _ { last Workspace.holds_baseline returned false }
+    after Writer.sync(_) returned _ { last BaselineFile.is_inside returned false }
   }
 
-  claim if Workspace.holds_baseline returned true { fails BaselineInside(_) }
+  claim if BaselineFile.is_inside returned true { fails BaselineInside(_) }
 
   // Nothing is touched until each file is either agreed to, or seen not to be someone else's.
   claim before io.Folder.remove(_, _, _) {
@@ -184,7 +163,7 @@ pub fn Workspace.save(edit self, baseline: Baseline, map: Calibration, agreed: [
   claim if succeeds { io.Folder.save_new returned _ }
 
   (contents, report_text) = (table_file.encode(map).into_bytes(), report.text(baseline, map))
-  if @holds_baseline() { fail BaselineInside {} }
+  @baseline_file.check_outside(@folder)
 
   // The open folder and the draft stay where they began, even if the folder's name leads elsewhere
   // after the last check.
@@ -210,8 +189,8 @@ pub fn Workspace.save(edit self, baseline: Baseline, map: Calibration, agreed: [
 
 fn Workspace.check_before_replacing(self, folder: io.Folder, contents: [u8], agreed: [SavedFile]) {
   // The baseline is looked for last, so that there's never a question about its files.
-  loss = @loss_without_consent(contents, agreed)
-  if @holds_baseline() { fail BaselineInside {} }
+  loss = consent.find_loss(@folder, @known_table, contents, agreed)
+  @baseline_file.check_outside(@folder)
 
   // Those checks went by the folder's name, so they only count if it still leads to this folder.
   (named, opened) = (io.stat(@folder), folder.stat())
@@ -220,41 +199,6 @@ fn Workspace.check_before_replacing(self, folder: io.Folder, contents: [u8], agr
   }
 
   if loss is some(found) { fail NeedsConsent { loss: found } }
-}
-
-fn Workspace.loss_without_consent(self, contents: [u8], agreed: [SavedFile]) -> Loss? {
-  saved_table = read_if_there(table_in(@folder))
-  if not agreed.has(:table_json) and saved_table is some(found) {
-    if found != contents and @known_table?.value != found { return :changed_table }
-  }
-
-  if agreed.has(:report_txt) { return none }
-  match find_report(report_in(@folder)) {
-    :foreign => :foreign_report
-    :own if saved_table is none => :last_record
-    :own | :missing => none
-  }
-}
-
-fn Workspace.holds_baseline(self) -> Bool {
-  is_named_inside = io.is_within(@baseline_file, @folder) catch e {
-    // A baseline whose name can no longer be followed needn't keep work from being saved.
-    if e.reason is :denied | :not_folder | :invalid { false } else { fail e }
-  }
-
-  // A save goes through a link that's named table.json, but replaces one that's named report.txt.
-  is_named_inside
-    or @is_baseline(file_details.metadata(table_in(@folder), follow: true))
-    or @is_baseline(file_details.metadata(report_in(@folder), follow: false))
-}
-
-// A hard link, as `cp -al` makes, doesn't count, since replacing it leaves the baseline as it is.
-fn Workspace.is_baseline(self, file: Metadata?) -> Bool {
-  file is some(found)
-    and @baseline_stat is some(was)
-    and (found.device, found.inode, found.size, found.modified)
-      == (was.device, was.inode, was.size, was.modified)
-    and found.links == 1
 }
 
 // A folder that can't be looked at isn't known to lack one.

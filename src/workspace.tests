@@ -4,6 +4,7 @@ import sha256
 import sim
 import system { FakeLog }
 import tasks
+import ./consent { Loss }
 import ./fake_folder {
   disk_with_baseline, files_in, raised, reopen, save_new_session, save_session,
 }
