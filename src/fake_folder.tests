@@ -4,10 +4,10 @@ import system { FakeDisk }
 import ./block { Block }
 import ./calibration { Calibration }
 import ./edits
+import ./opening { Opened, open }
 import ./samples
 import ./saved_files { SavedFile }
 import ./table_file
-import ./workspace { Opened, open }
 
 pub fn disk_with_baseline() -> FakeDisk {
   var disk = FakeDisk.new()

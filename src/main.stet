@@ -14,12 +14,12 @@ import ./baseline_file { BaselineInside }
 import ./calibration { Calibration }
 import ./consent { NeedsConsent }
 import ./keys
-import ./opening
+import ./opening { Opened }
 import ./rescues
 import ./stoppable_screen { StoppableScreen }
 import ./table_file
 import ./view
-import ./workspace { Opened, Workspace }
+import ./workspace { Workspace }
 
 // Edits a table of brake pressure against pedal travel and speed. It starts from FOLDER/table.json,
 // or from BASELINE if that isn't there yet. BASELINE is never changed.
@@ -47,7 +47,7 @@ type State { app: App, workspace: Workspace, rescue_failure: io.Error? = none }
 
 fn State.new(take opened: Opened) -> State {
   warnings = opening.warnings(opened)
-  var app = App.new(opened.baseline, opened.map, opened.is_report_stale)
+  var app = App.new(opened.baseline, opened.map, is_report_stale: opened.report_state is :stale)
   if not warnings.is_empty() { app.set_notice(:warning(warnings.join("\n"))) }
   State { app, workspace: opened.workspace }
 }
@@ -123,7 +123,7 @@ fn State.print_if_not_rescued(self) {
 
 fn main() -> u8 {
   options = cli.read<Options>("brakemap") catch e { return cli.report(e) }
-  opened = workspace.open(options.baseline.path(), options.folder.path()) catch e {
+  opened = opening.open(options.baseline.path(), options.folder.path()) catch e {
     return io.report(1, "brakemap: {system.unquoted_line("{e}")}")
   }
 

@@ -88,7 +88,7 @@ fn State.raise_and_save(edit self) -> Text {
 test "whichever step of a save fails, the screen says so just if the report is missing"
     with Fs, Disk, FileInfo, FileControl = FakeDisk.new(), Log = FakeLog.new() {
   io.save("base.json", example)
-  var state = State.new(workspace.open("base.json", "work"))
+  var state = State.new(opening.open("base.json", "work"))
   _ = state.raise_and_save()
   steps = each(0..=100)
   Fs.failing_calls = [steps]

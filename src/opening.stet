@@ -1,6 +1,98 @@
-// What the opening screen says about the files.
-import ./table_file { DroppedMark }
-import ./workspace { Opened }
+// Reading the baseline and the folder at the start, and what the opening screen says about them.
+import io
+import ./baseline { Baseline }
+import ./baseline_file { BaselineFile }
+import ./calibration { Calibration }
+import ./differences
+import ./report
+import ./rescues
+import ./saved_files { find_report, read_if_there, report_in, table_in }
+import ./table_file { Decoded, DroppedMark }
+import ./workspace { Workspace }
+
+// How report.txt stands to table.json.
+pub type ReportState =
+  | nothing_saved  // There's no table, and no report of the editor's.
+  | last_record    // The table has gone, and has left one of the editor's reports.
+  | up_to_date     // Both files are just what a save would write.
+  | stale          // The table's report is missing, out of date or someone else's.
+
+pub data Opened {
+  workspace: Workspace,
+  baseline: Baseline,
+  map: Calibration,
+  // This is about table.json. The baseline has its own.
+  dropped_mark: DroppedMark? = none,
+  report_state: ReportState,
+  // The names of the files of rescued work, from the lowest number to the highest.
+  rescued: List<Text>,
+}
+
+pub data CantOpen { reason: Text }
+
+CantOpen is Shown {
+  fn text(self) -> Text { @reason }
+}
+
+// Carries on from the table in the folder, or else starts from the baseline. It writes nothing.
+pub fn open(baseline_path: Path, folder: Path) -> Opened {
+  claim never uses files except [files.read]
+  claim if succeeds { io.is_within(baseline_path, folder) returned false }
+  claim if succeeds { differences.is_comparable(result.baseline.map, result.map) }
+
+  // No way of opening the folder leaves out its rescued work.
+  claim if succeeds {
+    any rescues.list(listed) returned names {
+      listed.bytes == folder.bytes and result.rescued == names
+    }
+  }
+
+  if io.is_within(baseline_path, folder) { fail CantOpen { reason: baseline_file.keep_it_outside } }
+
+  baseline = Baseline.decode(io.read(baseline_path)) catch table_file.Invalid(e) {
+    fail CantOpen { reason: "{baseline_path.display()}: {e}" }
+  }
+
+  located = BaselineFile.locate(baseline_path)
+  rescued = rescues.list(folder)
+  table_path = table_in(folder)
+  contents = read_if_there(table_path) else return Opened {
+    workspace: Workspace.new(folder, located, known_table: none),
+    baseline,
+    map: baseline.map,
+    report_state: if find_report(report_in(folder)) is :own {
+      :last_record
+    } else {
+      :nothing_saved
+    },
+    rescued,
+  }
+
+  Decoded { map, dropped_mark } = table_file.decode(contents) catch e {
+    fail CantOpen { reason: "{table_path.display()}: {e}" }
+  }
+
+  if not differences.is_comparable(baseline.map, map) {
+    fail CantOpen {
+      reason: "{table_path.display()}: its units, steps or ranges aren't the baseline's",
+    }
+  }
+
+  report_state: ReportState = if is_up_to_date(folder, baseline, map, contents) {
+    :up_to_date
+  } else {
+    :stale
+  }
+
+  workspace = Workspace.new(folder, located, known_table: Frozen.of(contents))
+  Opened { workspace, baseline, map, dropped_mark, report_state, rescued }
+}
+
+fn is_up_to_date(folder: Path, baseline: Baseline, map: Calibration, saved_table: [u8]) -> Bool {
+  saved_table == table_file.encode(map).bytes
+    and find_report(report_in(folder)) is :own
+    and read_if_there(report_in(folder)) == report.text(baseline, map).into_bytes()
+}
 
 pub const table_is_missing = "table.json is missing, and report.txt may be the last record of it."
 
@@ -14,11 +106,11 @@ pub fn warnings(opened: Opened) -> List<Text> {
     lines.push("table.json's review mark was dropped: {explain(why)}.")
   }
 
-  if opened.is_report_stale {
-    lines.push("report.txt is missing or out of date. Press s to write it.")
+  match opened.report_state {
+    :stale => lines.push("report.txt is missing or out of date. Press s to write it.")
+    :last_record => lines.push(table_is_missing)
+    :nothing_saved | :up_to_date => {}
   }
-
-  if opened.is_report_last_record { lines.push(table_is_missing) }
 
   if opened.rescued.last() is some(highest) {
     count = opened.rescued.size.with_noun("file", "files")

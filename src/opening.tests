@@ -1,11 +1,6 @@
 // What's said on opening each kind of folder.
-import io
 import system { FakeDisk, FakeLog }
-import ./baseline { Baseline }
-import ./report
 import ./samples
-import ./table_file
-import ./workspace
 
 with Fs, Disk, FileInfo, FileControl = FakeDisk.new(), Log = FakeLog.new()
 
@@ -33,7 +28,7 @@ fn Folder.said(self) -> Text {
     })
   }
 
-  warnings(workspace.open("base.json", "work")).join("\n")
+  warnings(open("base.json", "work")).join("\n")
 }
 
 test "following the advice on rescued work never loses a table" (folder: Folder) {

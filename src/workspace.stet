@@ -5,80 +5,23 @@ import ./baseline { Baseline }
 import ./baseline_file { BaselineFile, BaselineInside }
 import ./calibration { Calibration }
 import ./consent { NeedsConsent }
-import ./differences
 import ./report
-import ./rescues
 import ./saved_files { SavedFile, find_report, lock_wait, read_if_there, report_in, table_in }
-import ./table_file { Decoded, DroppedMark }
+import ./table_file
 
 pub type Workspace {
   pub readonly folder: Path,
   baseline_file: BaselineFile,
   // What table.json held when this editor last read or wrote it, or none if it was missing.
-  known_table: Frozen<List<u8>>? = none,
+  known_table: Frozen<List<u8>>?,
 }
 
-pub data Opened {
-  workspace: Workspace,
-  baseline: Baseline,
-  map: Calibration,
-  // This is about table.json. The baseline has its own.
-  dropped_mark: DroppedMark? = none,
-  is_report_stale: Bool = false,
-  // The folder has one of the editor's reports, but no table.json.
-  is_report_last_record: Bool = false,
-  // The names of the files of rescued work, from the lowest number to the highest.
-  rescued: List<Text>,
-}
-
-pub data CantOpen { reason: Text }
-
-CantOpen is Shown {
-  fn text(self) -> Text { @reason }
-}
-
-// Carries on from the table in the folder, or else starts from the baseline. It writes nothing.
-pub fn open(baseline_path: Path, folder: Path) -> Opened {
-  claim never uses files except [files.read]
-  claim if succeeds { io.is_within(baseline_path, folder) returned false }
-  claim if succeeds { differences.is_comparable(result.baseline.map, result.map) }
-
-  // No way of opening the folder leaves out its rescued work.
-  claim if succeeds {
-    any rescues.list(listed) returned names {
-      listed.bytes == folder.bytes and result.rescued == names
-    }
-  }
-
-  if io.is_within(baseline_path, folder) { fail CantOpen { reason: baseline_file.keep_it_outside } }
-
-  baseline = Baseline.decode(io.read(baseline_path)) catch table_file.Invalid(e) {
-    fail CantOpen { reason: "{baseline_path.display()}: {e}" }
-  }
-
-  var workspace = Workspace { folder, baseline_file: BaselineFile.locate(baseline_path) }
-  rescued = rescues.list(folder)
-  table_path = table_in(folder)
-  contents = read_if_there(table_path) else {
-    is_report_last_record = find_report(report_in(folder)) is :own
-    return Opened { workspace, baseline, map: baseline.map, is_report_last_record, rescued }
-  }
-
-  Decoded { map, dropped_mark } = table_file.decode(contents) catch e {
-    fail CantOpen { reason: "{table_path.display()}: {e}" }
-  }
-
-  if not differences.is_comparable(baseline.map, map) {
-    fail CantOpen {
-      reason: "{table_path.display()}: its units, steps or ranges aren't the baseline's",
-    }
-  }
-
-  is_report_stale = contents != table_file.encode(map).bytes
-    or find_report(report_in(folder)) is not :own
-    or read_if_there(report_in(folder)) != report.text(baseline, map).into_bytes()
-  workspace.known_table = Frozen.of(contents)
-  Opened { workspace, baseline, map, dropped_mark, is_report_stale, rescued }
+pub fn Workspace.new(
+  folder: Path,
+  take baseline_file: BaselineFile,
+  take known_table: Frozen<List<u8>>?,
+) -> Workspace {
+  Workspace { folder, baseline_file, known_table }
 }
 
 // Says whether the folder had a table.json when this editor last read or wrote it.

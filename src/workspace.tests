@@ -8,6 +8,7 @@ import ./consent { Loss }
 import ./fake_folder {
   disk_with_baseline, files_in, raised, reopen, save_new_session, save_session,
 }
+import ./opening { CantOpen, Opened, open }
 import ./samples
 
 with Fs, Disk, FileInfo, FileControl = disk_with_baseline(), Log = FakeLog.new()
@@ -15,7 +16,7 @@ with Fs, Disk, FileInfo, FileControl = disk_with_baseline(), Log = FakeLog.new()
 test "a later session carries on, and its report covers the earlier one too" {
   expect reopen().map == samples.small() and not io.exists("work")
   save_new_session(raised(1))
-  expect reopen().map == raised(1) and not reopen().is_report_stale
+  expect reopen().map == raised(1) and reopen().report_state is :up_to_date
   save_new_session(raised(3))
   expect io.read_text("work/report.txt").contains("1400    1403      +3")
   expect io.read_text("base.json") == table_file.encode(samples.small())
@@ -29,7 +30,7 @@ test "a report that's missing, or is about another baseline, is noticed" {
     io.save("base.json", table_file.encode(raised(2)))
   }
 
-  expect reopen().is_report_stale
+  expect reopen().report_state is :stale
 }
 
 test "the report has the digests of the two files as they are on the disk" {
@@ -47,7 +48,7 @@ test "a table that was edited by hand no longer has its report" {
   save_new_session(raised(1))
   (piece, replacement) = each(("1401", "1402"), ("false", "true"), ("1401", " 1401"))
   io.save("work/table.json", io.read_text("work/table.json").replace(piece, replacement))
-  expect reopen().is_report_stale
+  expect reopen().report_state is :stale
 }
 
 // Opens this file as both the baseline and the table, or returns none if it's refused.
@@ -123,7 +124,7 @@ test "someone else's table is only replaced on request" {
   save_session(edit session, raised(2))
   save_new_session(raised(3))
   expect save_session(edit session, raised(4)) fails NeedsConsent { loss: :changed_table }
-  expect reopen().map == raised(3) and not reopen().is_report_stale
+  expect reopen().map == raised(3) and reopen().report_state is :up_to_date
 
   save_session(edit session, raised(4), agreed: [:table_json])
   expect reopen().map == raised(4)
@@ -148,7 +149,7 @@ test "a report is replaced without a question just if its first line is the edit
   before = copy Fs.files
   if is_own {
     save_new_session(raised(1))
-    expect not reopen().is_report_stale
+    expect reopen().report_state is :up_to_date
   } else {
     expect save_new_session(raised(1)) fails NeedsConsent { loss: :foreign_report }
     expect Fs.files == before
@@ -166,7 +167,7 @@ test "a report.txt that isn't text, or isn't a file, is someone else's" {
 
   expect save_session(edit session, raised(1)) fails NeedsConsent { loss: :foreign_report }
   save_session(edit session, raised(1), agreed: [:report_txt])
-  expect not reopen().is_report_stale
+  expect reopen().report_state is :up_to_date
 }
 
 // All that can have the name report.txt, and yet no first line to read.
@@ -203,10 +204,10 @@ test "whatever report.txt is, or leads to, the folder opens and a save asks abou
 
   var session = reopen()
   expect session.map == raised(if has_table { 1 } else { 0 })
-  expect session.is_report_stale == has_table and not session.is_report_last_record
+  expect session.report_state == if has_table { :stale } else { :nothing_saved }
   expect save_session(edit session, raised(2)) fails NeedsConsent { loss: :foreign_report }
   save_session(edit session, raised(2), agreed: [:report_txt])
-  expect reopen().map == raised(2) and not reopen().is_report_stale
+  expect reopen().map == raised(2) and reopen().report_state is :up_to_date
   expect io.stat_no_follow("work/other") == other
 }
 
@@ -231,7 +232,7 @@ test "nothing is touched until each file that's someone else's has been agreed t
     expect Fs.files == before
   } else {
     save_session(edit session, raised(2), agreed)
-    expect reopen().map == raised(2) and not reopen().is_report_stale
+    expect reopen().map == raised(2) and reopen().report_state is :up_to_date
   }
 }
 
@@ -311,7 +312,7 @@ test "of two editors that save at once, one succeeds and the other is told" {
   })
 
   expect first != second
-  expect reopen().map == raised(if first { 1 } else { 2 }) and not reopen().is_report_stale
+  expect reopen().map == raised(if first { 1 } else { 2 }) and reopen().report_state is :up_to_date
 }
 
 // Tries to replace `raised(1)`, and says whether that succeeded.
@@ -353,9 +354,12 @@ test "a table that can't be written leaves every file as it was" (
 // The table is the old one or the new one, and any report is about it.
 fn is_intact(was_confirmed: Bool) -> Bool {
   after = reopen()
-  if was_confirmed { return after.map == raised(2) and not after.is_report_stale }
+  if was_confirmed {
+    return after.map == raised(2) and after.report_state is :up_to_date
+  }
+
   (after.map == raised(1) or after.map == raised(2))
-    and after.is_report_stale != io.exists("work/report.txt")
+    and after.report_state == if io.exists("work/report.txt") { :up_to_date } else { :stale }
 }
 
 test "a crash or a failing disk leaves the folder intact" {
