@@ -1,6 +1,8 @@
-// The folder that holds the table that's being tuned, and its report.
-import file_changes { Writer }
-import io
+// Saving the table that's being tuned, and its report, in their folder.
+part workspace_conditions
+
+import file_changes { Writer, save_by_writer }
+import io { Folder }
 import ./baseline { Baseline }
 import ./baseline_file { BaselineFile, BaselineInside }
 import ./calibration { Calibration }
@@ -27,121 +29,106 @@ pub fn Workspace.new(
 // Says whether the folder had a table.json when this editor last read or wrote it.
 pub fn Workspace.has_table(self) -> Bool { @known_table is not none }
 
-// Says that this is report.txt, in the folder that the save opened.
-spec fn is_the_report(folder: io.Folder, name: Str) -> Bool {
-  name == "report.txt"
-    and any io.Folder.open_or_create(_) returned opened { identical(folder, opened) }
-}
-
 // `agreed` has the files that may be replaced whatever they hold.
+//
+// Two files can't be replaced at once. In the order below, a crash can leave no report, but never
+// one about another table.
 pub fn Workspace.save(edit self, baseline: Baseline, map: Calibration, agreed: [SavedFile]) {
-  spec table_path = table_in(old @folder)
-  spec report_path = report_in(old @folder)
-  claim never uses files except [
-    files.read,
-    io.Folder.open_or_create,
-    io.Folder.lock,
-    io.Folder.remove,
-    file_changes.save_by_writer,
-    Writer.add,
-    Writer.sync,
-    io.Folder.save_new,
-  ]
-  claim before io.Folder.open_or_create(path) { path.bytes == (old @folder).bytes }
-  claim before io.Folder.remove(folder, name, _) {
-    is_the_report(folder, name) and io.Folder.lock returned _
+  // 1. Open the folder, unless the baseline is in it.
+  claim before Folder.open_or_create(path) {
+    path.bytes == (old @folder).bytes and was_baseline_outside()
   }
 
-  // Whatever has been agreed to, the baseline is looked for first, and again before a file goes.
-  claim before io.Folder.open_or_create(_) { last BaselineFile.is_inside returned false }
-  claim before io.Folder.remove(_, _, _) {
-    after Writer.sync(_) returned _ { last BaselineFile.is_inside returned false }
-  }
-
-  claim if BaselineFile.is_inside returned true { fails BaselineInside(_) }
-
-  // Nothing is touched until each file is either agreed to, or seen not to be someone else's.
-  claim before io.Folder.remove(_, _, _) {
-    agreed.has(:table_json)
-      or (last read_if_there(path) returned found
-        and path.bytes == table_path.bytes
-        and if found is some(there) {
-          there == table_file.encode(map).bytes or (old @known_table)?.value == there
-        })
-  }
-
-  // Even the editor's own report needs a yes, unless its table is there.
-  claim before io.Folder.remove(_, _, _) {
-    agreed.has(:report_txt)
-      or (last find_report(path) returned :missing and path.bytes == report_path.bytes)
-      or (last find_report(path) returned :own
-        and path.bytes == report_path.bytes
-        and last read_if_there(beside) returned some(_)
-        and beside.bytes == table_path.bytes)
-  }
-
-  claim if fails NeedsConsent(_) | BaselineInside(_) { io.Folder.remove never called }
-
-  // The old report stays until the whole of the new table is on the disk.
-  claim before io.Folder.remove(_, _, _) { Writer.sync returned _ }
-  claim before Writer.sync(_) { Writer.add returned _ }
+  // 2. Write the whole of the new table to the disk, as a draft.
+  claim before save_by_writer(path, _, _) { path.bytes == table_in(old @folder).bytes }
   claim before Writer.add(_, data) { data == table_file.encode(map) }
-  claim before file_changes.save_by_writer(path, _, _) { path.bytes == table_path.bytes }
+  claim before Writer.sync(_) { Writer.add returned _ }
 
-  // Two files can't be replaced at once. In this order, a crash can leave no report, but never one
-  // about another table.
-  claim before io.Folder.remove(_, _, _) { file_changes.save_by_writer never returned _ }
-  claim file_changes.save_by_writer never returned _ or io.Folder.remove returned _
-  claim before io.Folder.save_new(folder, name, data, _, _) {
-    io.Folder.remove returned _
-      and file_changes.save_by_writer returned _
+  // 3. Remove the old report, if the baseline is still outside and both files may be replaced.
+  claim before Folder.remove(folder, name, _) {
+    is_the_report(folder, name)
+      and Folder.lock returned _
+      and Writer.sync returned _
+      and after Writer.sync(_) returned _ { was_baseline_outside() }
+      and (agreed.has(:table_json) or (old self).was_table_replaceable(map))
+      and (agreed.has(:report_txt) or (old self).was_report_replaceable())
+  }
+
+  // 4. Only then, make the draft table.json.
+  claim before Folder.remove(_, _, _) { save_by_writer never returned _ }
+  claim save_by_writer never returned _ or Folder.remove returned _
+
+  // 5. Write that table's report.
+  claim before Folder.save_new(folder, name, data, _, _) {
+    Folder.remove returned _
+      and save_by_writer returned _
       and is_the_report(folder, name)
       and data == report.text(baseline, map)
   }
 
-  claim io.Folder.remove.calls.size <= 1
-    and file_changes.save_by_writer.calls.size <= 1
-    and Writer.add.calls.size <= 1
-    and io.Folder.save_new.calls.size <= 1
-  claim if succeeds { io.Folder.save_new returned _ }
+  // How it ends, and that it does nothing else.
+  claim if succeeds { Folder.save_new returned _ }
+  claim if BaselineFile.is_inside returned true { fails BaselineInside(_) }
+  claim if fails NeedsConsent(_) | BaselineInside(_) { Folder.remove never called }
+  claim is_no_step_repeated()
+  claim never uses files except [
+    files.read,
+    Folder.open_or_create,
+    Folder.lock,
+    save_by_writer,
+    Writer.add,
+    Writer.sync,
+    Folder.remove,
+    Folder.save_new,
+  ]
 
   (contents, report_text) = (table_file.encode(map).into_bytes(), report.text(baseline, map))
+  report_name = SavedFile.report_txt.file_name
   @baseline_file.check_outside(@folder)
 
   // The open folder and the draft stay where they began, even if the folder's name leads elsewhere
   // after the last check.
-  folder = io.Folder.open_or_create(@folder)
+  folder = Folder.open_or_create(@folder)
   _lock = folder.lock(wait: lock_wait)
-  @check_before_replacing(folder, contents, agreed)
+  @check_baseline_folder_and_consent(folder, contents, agreed)
 
   // The draft becomes table.json only if all of this succeeds.
-  file_changes.save_by_writer(table_in(@folder), (edit draft) => {
+  save_by_writer(table_in(@folder), (edit draft) => {
     draft.add(contents)
     draft.sync()
 
     // That took a while, and other programs don't take the lock.
-    @check_before_replacing(folder, contents, agreed)
-    folder.remove(SavedFile.report_txt.file_name)
+    @check_baseline_folder_and_consent(folder, contents, agreed)
+    folder.remove(report_name)
   })
 
   @known_table = Frozen.of(contents)
 
   // Another program may have put a report.txt here since.
-  folder.save_new(SavedFile.report_txt.file_name, report_text)
+  folder.save_new(report_name, report_text)
 }
 
-fn Workspace.check_before_replacing(self, folder: io.Folder, contents: [u8], agreed: [SavedFile]) {
-  // The baseline is looked for last, so that there's never a question about its files.
+fn Workspace.check_baseline_folder_and_consent(
+  self,
+  folder: Folder,
+  contents: [u8],
+  agreed: [SavedFile],
+) {
+  // The files are read before the other two checks, and asked about after them. So if the folder's
+  // name is pointed at the baseline meanwhile, the question is never about the baseline's files.
   loss = consent.find_loss(@folder, @known_table, contents, agreed)
   @baseline_file.check_outside(@folder)
-
-  // Those checks went by the folder's name, so they only count if it still leads to this folder.
-  (named, opened) = (io.stat(@folder), folder.stat())
-  if (named?.device, named?.inode) != (opened?.device, opened?.inode) {
-    fail io.error(@folder, :changed)
-  }
-
+  check_still_leads_to(@folder, folder)
   if loss is some(found) { fail NeedsConsent { loss: found } }
+}
+
+// The other checks go by the folder's name, so they only count if it still leads to the open
+// folder.
+fn check_still_leads_to(name: Path, folder: Folder) {
+  (named, opened) = (io.stat(name), folder.stat())
+  if (named?.device, named?.inode) != (opened?.device, opened?.inode) {
+    fail io.error(name, :changed)
+  }
 }
 
 // A folder that can't be looked at isn't known to lack one.
