@@ -60,11 +60,7 @@ pub fn open(baseline_path: Path, folder: Path) -> Opened {
     workspace: Workspace.new(folder, located, known_table: none),
     baseline,
     map: baseline.map,
-    report_state: if find_report(report_in(folder)) is :own {
-      :last_record
-    } else {
-      :nothing_saved
-    },
+    report_state: state_without_table(folder),
     rescued,
   }
 
@@ -78,20 +74,25 @@ pub fn open(baseline_path: Path, folder: Path) -> Opened {
     }
   }
 
-  report_state: ReportState = if is_up_to_date(folder, baseline, map, contents) {
-    :up_to_date
-  } else {
-    :stale
-  }
-
+  report_state = state_beside_table(folder, baseline, map, contents)
   workspace = Workspace.new(folder, located, known_table: Frozen.of(contents))
   Opened { workspace, baseline, map, dropped_mark, report_state, rescued }
 }
 
-fn is_up_to_date(folder: Path, baseline: Baseline, map: Calibration, saved_table: [u8]) -> Bool {
-  saved_table == table_file.encode(map).bytes
+fn state_without_table(folder: Path) -> ReportState {
+  if find_report(report_in(folder)) is :own { :last_record } else { :nothing_saved }
+}
+
+fn state_beside_table(
+  folder: Path,
+  baseline: Baseline,
+  map: Calibration,
+  contents: [u8],
+) -> ReportState {
+  is_up_to_date = contents == table_file.encode(map).bytes
     and find_report(report_in(folder)) is :own
     and read_if_there(report_in(folder)) == report.text(baseline, map).into_bytes()
+  if is_up_to_date { :up_to_date } else { :stale }
 }
 
 pub const table_is_missing = "table.json is missing, and report.txt may be the last record of it."
