@@ -107,3 +107,15 @@ test "a yes to table.json doesn't cover its report once that table has gone" wit
     press(second, "y", "Saved table.json")
   })
 }
+
+test "a yes also covers another editor's save that came after the question" with scenarios {
+  with_example(() => {
+    (first, second) = (start_editor(), start_editor())
+    press(first, ">s", "Saved table.json")
+    press(second, "s", "Replace table.json?")
+    finish(first, ">s")
+    expect first_cell("work/table.json") == 2
+    press(second, "y", "Saved table.json")
+    expect first_cell("work/table.json") == 0
+  })
+}
