@@ -119,7 +119,7 @@ The baseline has to be outside the folder. A save is refused if it has come to b
 If table.json is write-protected, or there's no room to write it, both files stay as they were. A later failure can leave the folder without a report, and the message then adds `report.txt is missing.` A crash or a signal during a save can do that too, and the next start says so.
 
 ## Rescued work
-If the editor is interrupted, as by a hangup, it keeps your changes in a new `unsaved-N.json`, numbered after the highest in the folder. The opening screen tells you of such files for as long as they're there, and names the highest. To carry on from one, quit and rename it to table.json. **If there's a table.json already, it may be newer, so copy it somewhere safe first.** The editor never loads, changes or removes these files, unless you make table.json a link to one.
+If the editor is interrupted, as by a hangup, it keeps your changes in a new `unsaved-N.json`, numbered after the highest in the folder. The opening screen tells you of such files for as long as they're there. It names the highest, and says how to carry on from it: quit and rename it to table.json. **If there's a table.json already, it may be newer, so copy it somewhere safe first.** The editor never loads, changes or removes these files, unless you make table.json a link to one.
 
 ## Limits
 - A yes to replacing a file also covers another editor's save that came after the question.
@@ -131,7 +131,7 @@ If the editor is interrupted, as by a hangup, it keeps your changes in a new `un
 - If report.txt is a link that leads outside the folder, the editor prints advice about package.stet, which you can ignore.
 
 ## What's proved
-`stet prove --thorough` proves these statements for every input.
+`stet prove --thorough` checks the proofs, which cover every input.
 
 **The table**
 - In every table, axis points increase strictly, and every point and cell is within its range.
